@@ -1,0 +1,73 @@
+// The arithmetic behind `Wheel.meeting`. None of it runs.
+//
+// A "cycle" of two wheels is `laps` laps of the first, which is also a whole number of laps of the
+// second.
+import ./wheel { Wheel }
+
+// This is `Wheel.strikes` for a proof's numbers, which have no limit.
+pub spec fn hits(wheel: Wheel, beat: Int) -> Bool { (beat - wheel.first).floor_mod(wheel.lap) == 0 }
+
+pub spec fn realigns(a: Wheel, b: Wheel, laps: Int) -> Bool { laps * a.lap % b.lap == 0 }
+
+// Whether `b` strikes as `a` finishes this many laps.
+pub spec fn meet_after(a: Wheel, b: Wheel, laps: Int) -> Bool { hits(b, a.first + laps * a.lap) }
+
+proof fn whole_laps_change_nothing(wheel: Wheel, beat: Int, laps: Int) {
+  claim hits(wheel, beat + laps * wheel.lap) == hits(wheel, beat)
+}
+
+// How many laps the wheel has made since its first strike.
+pub spec fn laps_by(wheel: Wheel, beat: Int) -> Int { (beat - wheel.first).floor_div(wheel.lap) }
+
+// The strike in the first cycle that a later strike repeats.
+pub spec fn original(wheel: Wheel, laps: Int, beat: Int) -> Int {
+  require laps >= 1
+
+  wheel.first + laps_by(wheel, beat).floor_mod(laps) * wheel.lap
+}
+
+pub proof fn repeats_the_first_cycle(a: Wheel, b: Wheel, laps: Int, beat: Int) {
+  require laps >= 1 and realigns(a, b, laps)
+  claim if hits(a, beat) {
+    beat == original(a, laps, beat) + laps_by(a, beat).floor_div(laps) * (laps * a.lap)
+  }
+
+  claim if hits(a, beat) {
+    hits(b, beat) == meet_after(a, b, laps_by(a, beat).floor_mod(laps))
+  }
+
+  cycles = laps_by(a, beat).floor_div(laps)
+  whole_laps_change_nothing(b, original(a, laps, beat), cycles * (laps * a.lap / b.lap))
+}
+
+proof fn strikes_are_laps_apart(wheel: Wheel, earlier: Int, later: Int) {
+  require earlier <= later and hits(wheel, earlier) and hits(wheel, later)
+  claim (later - earlier) % wheel.lap == 0
+}
+
+// Two meetings in one cycle would make a shorter cycle, and this one is the shortest.
+pub proof fn meet_once_a_cycle(a: Wheel, b: Wheel, joint: Wheel, laps: Int, done: Int, beat: Int) {
+  require 0 <= done < laps and realigns(a, b, laps)
+  require every fewer in 1..laps { not realigns(a, b, fewer) }
+  require joint.lap == laps * a.lap and joint.first == a.first + done * a.lap
+  require hits(b, joint.first)
+  claim (hits(a, beat) and hits(b, beat)) == hits(joint, beat)
+
+  if hits(joint, beat) {
+    cycles = laps_by(joint, beat)
+    prove beat == joint.first + cycles * joint.lap
+    whole_laps_change_nothing(a, a.first, done + cycles * laps)
+    whole_laps_change_nothing(b, joint.first, cycles * (joint.lap / b.lap))
+    prove hits(a, beat)
+    prove hits(b, beat)
+  } else if hits(a, beat) and hits(b, beat) {
+    repeats_the_first_cycle(a, b, laps, beat)
+    twin = original(a, laps, beat)
+    strikes_are_laps_apart(b, min(twin, joint.first), max(twin, joint.first))
+    rest = laps_by(a, beat).floor_mod(laps)
+    apart = max(rest - done, done - rest)
+    prove realigns(a, b, apart)
+    prove twin == joint.first
+    whole_laps_change_nothing(joint, joint.first, laps_by(a, beat).floor_div(laps))
+  }
+}
