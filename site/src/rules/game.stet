@@ -1,0 +1,115 @@
+// One visit to a tower: what's been heard, what it cost, and the calls of midnight.
+import ./level { Level }
+import ./stretch { Beat, Stretch }
+import ./tower { Clue, Tower, quiet_beats }
+import ./wheel { all_strike, strength }
+
+pub const calls_allowed = 3
+
+pub type Game {
+  pub readonly level: Level,
+  pub readonly tower: Tower,
+  // Each of these cost a candle. They're in the order that they were heard.
+  pub readonly stretches: List<Stretch> = [],
+  pub readonly calls: List<Beat> = [],
+  pub readonly gave_up: Bool = false,
+}
+  claim @stretches.size <= @level.candles
+  claim @calls.size <= calls_allowed
+
+pub fn Game.new(level: Level, tower: Tower) -> Game { Game { level, tower } }
+
+pub fn Game.candles_left(self) -> Int { @level.candles - @stretches.size }
+
+pub fn Game.calls_left(self) -> Int { calls_allowed - @calls.size }
+
+pub fn Game.is_won(self) -> Bool { @calls.any(call => call == @tower.midnight) }
+
+pub fn Game.is_over(self) -> Bool { @is_won() or @calls_left() == 0 or @gave_up }
+
+pub fn Game.has_heard(self, beat: Int) -> Bool { @stretches.any(stretch => stretch.has(beat)) }
+
+// A stretch is free if it holds nothing new, even if its beats were heard in two pieces.
+pub fn Game.is_free(self, stretch: Stretch) -> Bool {
+  claim result == every beat in stretch.start..stretch.start + 12 { @has_heard(beat) }
+
+  for beat in stretch.start..=stretch.last() {
+    if not @has_heard(beat) { return false }
+  }
+
+  true
+}
+
+pub type Hearing = replay | fresh | refused
+
+pub fn Game.listen(edit self, stretch: Stretch) -> Hearing {
+  // A replay is never refused or charged for, even with no candles or after the game has ended.
+  claim if old @stretches.has(stretch) { result == :replay }
+  claim (result == :replay) == old @is_free(stretch)
+  claim (result == :fresh) == old (not @is_free(stretch) and @candles_left() > 0 and not @is_over())
+  claim if result != :fresh { identical(self, old self) }
+  claim if result == :fresh { @stretches == old @stretches + [stretch] }
+  claim if result == :fresh { @candles_left() == old @candles_left() - 1 }
+
+  if @is_free(stretch) { return :replay }
+  if @candles_left() == 0 or @is_over() { return :refused }
+  @stretches.push(stretch)
+  :fresh
+}
+
+// A call is `ruled_out`, and isn't counted, if the player already knew that it was wrong.
+pub type Verdict = midnight | wrong | ruled_out | too_late
+
+pub fn Game.call(edit self, beat: Beat) -> Verdict {
+  spec is_first_full_strike = all_strike(old @tower.wheels, beat)
+    and every earlier in 1..beat { not all_strike(old @tower.wheels, earlier) }
+  claim (result == :midnight) == (is_first_full_strike and not old @is_over())
+  claim @is_won() == (old @is_won() or result == :midnight)
+  claim if result is :ruled_out | :too_late { identical(self, old self) }
+  claim @stretches == old @stretches
+
+  if @is_over() { return :too_late }
+  if @rules_out(beat) { return :ruled_out }
+  @calls.push(beat)
+  if beat == @tower.midnight { :midnight } else { :wrong }
+}
+
+fn Game.rules_out(self, beat: Beat) -> Bool {
+  beat <= quiet_beats
+    or @calls.has(beat)
+    or (@has_heard(beat) and not all_strike(@tower.wheels, beat))
+}
+
+pub fn Game.give_up(edit self) {
+  claim @stretches == old @stretches and @is_over()
+
+  if not @is_over() { @gave_up = true }
+}
+
+// A wrong call is a clue too, since the tower answers it by sounding that beat.
+pub fn Game.wrong_calls(self) -> List<Clue> {
+  wrong = @calls.filter(call => call != @tower.midnight)
+  wrong.map(beat => Clue { beat, strength: strength(@tower.wheels, beat) })
+}
+
+pub fn Game.clues(self) -> List<Clue> {
+  @stretches.flat_map(stretch => @tower.hear(stretch)) + @wrong_calls()
+}
+
+pub fn Game.first_unheard_beat(self) -> Beat {
+  var beat = 1
+  while @has_heard(beat) { beat += 1 }
+  beat
+}
+
+pub type Star = found | first_call | within_par
+
+pub fn Game.has_earned(self, star: Star) -> Bool {
+  @is_won() and match star {
+    :found => true
+    :first_call => @calls.size == 1
+    :within_par => @stretches.size <= @level.par
+  }
+}
+
+pub fn Game.stars(self) -> Int { Star.all.count(star => @has_earned(star)) }
