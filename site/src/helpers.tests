@@ -1,0 +1,21 @@
+import test_tabs { BrowserTab, css, open_tab, wait }
+
+// Its wheels have laps of 6, 11 and 14, and first strike on beats 5, 8 and 5. Midnight is beat 173.
+pub fn open_chapel() -> BrowserTab { open_tab("/?tower=chapel-1") }
+
+// Listens to a stretch, to its end.
+pub fn listen(tab: BrowserTab, start: Int) {
+  tab.type("From beat", "{start}")
+  tab.click("Listen")
+  wait(7s)
+}
+
+pub fn text_of(tab: BrowserTab, selector: Str) -> Text { tab.texts(css(selector)).join(" | ") }
+
+// For each beat of the stretch, how many marks match the selector.
+pub fn marks(tab: BrowserTab, start: Int, selector: Str = ".unexplained") -> List<Int> {
+  List.filled_by(
+    12,
+    i => tab.count(css("[data-start='{start}'] [data-beat='{start + i}'] {selector}")),
+  )
+}

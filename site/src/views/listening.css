@@ -1,0 +1,62 @@
+.candles {
+  display: flex;
+  align-items: end;
+  gap: 6px;
+  height: 32px;
+  line-height: 1;
+  white-space: nowrap;
+}
+
+.candle {
+  position: relative;
+  width: 7px;
+  height: 6px;
+  border-radius: 2px;
+  background: #566089;
+  transition: height 1.2s, background-color 1.2s;
+}
+
+.candle:first-of-type { margin-left: 4px; }
+
+.candle.lit {
+  height: 19px;
+  background: #f3e8cf;
+}
+
+.candle.lit::before {
+  content: "";
+  position: absolute;
+  inset: -13px 0 auto;
+  height: 11px;
+  border-radius: 50% 50% 45% 45% / 70% 70% 30% 30%;
+  background: linear-gradient(#ffab3d, #fff3c4);
+  box-shadow: 0 0 10px 2px #ffab3d77;
+  transform-origin: bottom;
+}
+
+@media (prefers-reduced-motion: no-preference) {
+  .candle.lit::before { animation: flicker 1.3s ease-in-out infinite alternate; }
+  .candle.lit:nth-of-type(2n)::before { animation-duration: 0.9s; }
+}
+
+@keyframes flicker {
+  from { transform: rotate(-5deg) scaleY(0.9); }
+  to { transform: rotate(5deg) scaleY(1.08); }
+}
+
+.jump, .jump label {
+  display: flex;
+  flex-flow: row wrap;
+  align-items: center;
+  gap: 6px 10px;
+}
+
+.jump input { width: 8.5rem; }
+
+.suspects {
+  display: flex;
+  align-items: center;
+  gap: 8px;
+}
+
+.settled { color: var(--right); }

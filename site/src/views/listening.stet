@@ -1,0 +1,72 @@
+// The panel in which the player spends candles, and reads what they've heard.
+import icons { Icon }
+import ../rules/stretch { Beat, Stretch }
+import ../rules/suspects { count_suspects }
+import ../state/session
+import ./notebook { Notebook }
+
+const most_suspects = 99
+
+pub view Listening() {
+  <section class="panel" aria-labelledby="listening-title">
+    <header>
+      <h3 id="listening-title">"Listen to the tower"</h3>
+      <Candles/>
+    </header>
+    if not session.game.is_over() { <JumpForm/> }
+    <Notebook/>
+    if not session.game.stretches.is_empty() and not session.game.is_over() { <Suspects/> }
+  </section>
+}
+
+view Candles() {
+  live left = session.game.candles_left()
+
+  <p class="candles hint">
+    "{@left.with_noun("candle", "candles")} left"
+    for i in 0..session.game.level.candles { <span class="candle" class.lit={i < @left}></span> }
+  </p>
+}
+
+view JumpForm() {
+  var start: Beat? = session.game.first_unheard_beat()
+  live stretch = @start.map(start => Stretch { start })
+  live is_free = @stretch is some(stretch) and session.game.is_free(stretch)
+  live is_affordable = @is_free or session.game.candles_left() > 0
+
+  fn listen() {
+    chosen = @stretch else return
+    if session.listen(chosen) == :fresh { @start = Beat.of(chosen.last() + 1) }
+  }
+
+  <form class="jump" on.submit={listen()}>
+    <label>
+      "From beat" <input inputmode="numeric" autocomplete="off" required value={edit @start}/>
+    </label>
+    <button class="primary" disabled={not @is_affordable}><Icon name={icons.ear}/>"Listen"</button>
+    <span class="price hint">
+      if @is_free {
+        "Free: you've heard it"
+      } else if @is_affordable {
+        "Burns one candle"
+      } else {
+        "Only replays are left"
+      }
+    </span>
+  </form>
+}
+
+view Suspects() {
+  live count = count_suspects(session.game.level, session.game.clues(), most_suspects + 1)
+
+  <p class="suspects hint" class.settled={@count == 1}>
+    <Icon name={icons.search}/>
+    if @count == 1 {
+      "Only one set of wheels fits. You've heard enough."
+    } else if @count > most_suspects {
+      "More than {most_suspects} sets of wheels fit what you've heard."
+    } else {
+      "{@count} sets of wheels fit what you've heard."
+    }
+  </p>
+}
