@@ -1,10 +1,23 @@
+import icons { Icon }
+import ./sound/speaker { BrowserSpeaker, Speaker }
+import ./state/playback
 import ./state/session
 import ./views/listening { Listening }
+
+with Speaker = BrowserSpeaker {}
 
 view Page() {
   <div class="page dark">
     <h1>"Midnight in the Chime Tower"</h1>
     <main>
+      <button
+        class="ghost icon"
+        aria-label="Mute"
+        aria-pressed={playback.is_muted}
+        on.click={playback.toggle_mute()}
+      >
+        <Icon name={if playback.is_muted { icons.volume_x } else { icons.volume_2 }}/>
+      </button>
       <h2>"{session.puzzle.level.title} No. {session.puzzle.number}"</h2>
       <Listening/>
     </main>

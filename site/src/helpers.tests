@@ -1,4 +1,6 @@
 import test_tabs { BrowserTab, css, open_tab, wait }
+import ./sound/speaker { Speaker }
+import ./sound/synth { Instrument, Note }
 
 // Its wheels have laps of 6, 11 and 14, and first strike on beats 5, 8 and 5. Midnight is beat 173.
 pub fn open_chapel() -> BrowserTab { open_tab("/?tower=chapel-1") }
@@ -19,3 +21,23 @@ pub fn marks(tab: BrowserTab, start: Int, selector: Str = ".unexplained") -> Lis
     i => tab.count(css("[data-start='{start}'] [data-beat='{start + i}'] {selector}")),
   )
 }
+
+pub data SilentSpeaker {}
+
+pub SilentSpeaker is Speaker {
+  fn play(self, _notes: [Note]) {}
+}
+
+// How strongly an instrument sounds on each beat of what was last sent to the speaker.
+pub fn sounded(instrument: Instrument) -> List<Int> {
+  call = Speaker.play.calls.last() else panic("nothing was played")
+  var strengths = List.filled(12, 0)
+  for note in call.args.notes {
+    if note.instrument != instrument { continue }
+    strengths[nearest(note.at / 0.44)] += nearest(note.volume / 0.12)
+  }
+
+  strengths
+}
+
+fn nearest(number: F64) -> Int { number.round().to_int() else panic("it isn't finite") }

@@ -2,6 +2,8 @@
 import icons { Icon }
 import ../rules/stretch { Beat, Stretch }
 import ../rules/suspects { count_suspects }
+import ../state/moves
+import ../state/playback
 import ../state/session
 import ./notebook { Notebook }
 
@@ -34,9 +36,15 @@ view JumpForm() {
   live is_free = @stretch is some(stretch) and session.game.is_free(stretch)
   live is_affordable = @is_free or session.game.candles_left() > 0
 
+  // The field moves on at once, so without this a double click would burn two candles.
+  live is_too_soon = playback.playhead is some(now)
+    and now.piece == :first_hearing
+    and now.beat < now.stretch.start + 2
+
   fn listen() {
     chosen = @stretch else return
-    if session.listen(chosen) == :fresh { @start = Beat.of(chosen.last() + 1) }
+    if @is_too_soon { return }
+    if moves.listen(chosen) == :fresh { @start = Beat.of(chosen.last() + 1) }
   }
 
   <form class="jump" on.submit={listen()}>

@@ -1,7 +1,8 @@
-import test_tabs { css }
-import ../helpers { listen, marks, open_chapel, text_of }
+import test_tabs { css, wait }
+import ../helpers { SilentSpeaker, listen, marks, open_chapel, text_of }
+import ../sound/speaker { Speaker }
 
-with test_tabs
+with test_tabs, Speaker = SilentSpeaker {}
 
 test "each beat shows a bell for every wheel that strikes on it" {
   tab = open_chapel()
@@ -52,4 +53,13 @@ test "the page says when enough has been heard" {
   expect text_of(tab, ".suspects") == "12 sets of wheels fit what you've heard."
   listen(tab, 13)
   expect text_of(tab, ".suspects") == "Only one set of wheels fits. You've heard enough."
+}
+
+test "a double click burns only one candle" {
+  tab = open_chapel()
+  tab.double_click("Listen")
+  expect text_of(tab, ".candles") == "3 candles left"
+  wait(1s)
+  tab.click("Listen")
+  expect text_of(tab, ".candles") == "2 candles left"
 }

@@ -78,3 +78,26 @@
   color: var(--muted-foreground);
   font-size: 0.72rem;
 }
+
+.players {
+  display: flex;
+  margin-left: auto;
+}
+
+.players button {
+  gap: 4px;
+  padding-inline: 7px;
+}
+
+.beat.sounding { background: #f2c26530; }
+.beat.sounding .beat-number { color: var(--brass); }
+.to-come .marks { visibility: hidden; }
+
+@media (prefers-reduced-motion: no-preference) {
+  .sounding .mark { animation: ring 0.42s ease-out; }
+}
+
+@keyframes ring {
+  0% { transform: scale(1.35) rotate(-16deg); }
+  45% { transform: scale(1.12) rotate(10deg); }
+}

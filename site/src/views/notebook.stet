@@ -2,6 +2,7 @@
 import icons { Icon }
 import ../rules/stretch { Stretch }
 import ../rules/tower { Clue }
+import ../state/playback { Piece }
 import ../state/session
 
 pub view Notebook() {
@@ -14,18 +15,50 @@ pub view Notebook() {
 }
 
 view StretchRow(stretch: Stretch) {
+  live is_new = playback.is_playing(:first_hearing, stretch)
+
   <article class="stretch" data-start={stretch.start}>
     <header>
-      <h4>"Beats {stretch.start.with_commas()}–{stretch.last().with_commas()}"</h4>
+      <h4>"Beats {span_of(stretch)}"</h4>
+      <div class="players">
+        <PlayButton piece={:tower} stretch={stretch} label="Tower"/>
+      </div>
     </header>
     <div class="beats">
-      for clue in session.game.tower.hear(stretch) key clue.beat { <BeatCell clue={clue}/> }
+      for clue in session.game.tower.hear(stretch) key clue.beat {
+        is_to_come = @is_new and playback.playhead is some(now) and now.beat < clue.beat
+        <BeatCell clue={clue} is_to_come={is_to_come}/>
+      }
     </div>
   </article>
 }
 
-view BeatCell(clue: Clue) {
-  <div class="beat" data-beat={clue.beat}>
+fn span_of(stretch: Stretch) -> Text {
+  "{stretch.start.with_commas()}–{stretch.last().with_commas()}"
+}
+
+view PlayButton(piece: Piece, stretch: Stretch, label: Str, ...button) {
+  live is_playing = playback.is_playing(piece, stretch)
+
+  <button
+    class="ghost small"
+    aria-label="{label}, beats {span_of(stretch)}"
+    aria-pressed={@is_playing}
+    on.click={if @is_playing { playback.stop() } else { playback.play(piece, stretch) }}
+    ...
+  >
+    <Icon name={if @is_playing { icons.square } else { icons.play }}/>
+    {label}
+  </button>
+}
+
+view BeatCell(clue: Clue, is_to_come: Bool) {
+  <div
+    class="beat"
+    class.sounding={playback.playhead?.beat == clue.beat}
+    class.to-come={is_to_come}
+    data-beat={clue.beat}
+  >
     <span class="marks">
       for _ in 0..clue.strength {
         <span class="mark unexplained"><Icon name={icons.bell}/></span>

@@ -1,0 +1,58 @@
+// What's sounding now, so that the pictures can keep time with it.
+import storage
+import ../rules/stretch { Stretch }
+import ../sound/score { beat_time }
+import ../sound/speaker { Speaker }
+import ../sound/synth { Note }
+import ./session
+
+// On a first hearing, the notebook fills in as the beats go by.
+pub type Piece = first_hearing | tower
+
+pub data Playhead { piece: Piece, stretch: Stretch, beat: Size }
+
+pub var playhead: Playhead? = none
+
+live muted = storage.slot("chime-tower-muted", false)
+pub live is_muted = @muted.value
+
+pub action play(piece: Piece, stretch: Stretch) {
+  restart if running
+
+  sound(notes_for(piece, stretch))
+  began = Clock.monotonic()
+  for i, beat in stretch.beats() {
+    @playhead = Playhead { piece, stretch, beat }
+
+    // Each wait is measured from the start, so that late timers don't fall behind the sound.
+    await sleep(max(beat_time * (i + 1) - (Clock.monotonic() - began), 0ms))
+  }
+
+  @playhead = none
+}
+
+pub fn stop() {
+  play.stop()
+  @playhead = none
+  Speaker.play([])
+}
+
+pub fn is_playing(piece: Piece, stretch: Stretch) -> Bool {
+  @playhead is some(now) and now.piece == piece and now.stretch == stretch
+}
+
+pub fn toggle_mute() {
+  @muted.set(not @is_muted)
+  Speaker.play([])
+}
+
+fn sound(notes: [Note]) {
+  if not @is_muted { Speaker.play(notes) }
+}
+
+fn notes_for(piece: Piece, stretch: Stretch) -> List<Note> {
+  tower = session.game.tower.hear(stretch).map(clue => clue.strength)
+  match piece {
+    :first_hearing | :tower => score.solo(:tower, tower)
+  }
+}
