@@ -1,0 +1,92 @@
+// The player's rival wheels, and the crank that turns them.
+//
+// The crank is the sieve for the Chinese remainder theorem. Once a wheel is latched, the crank only
+// stops on beats where it strikes, so each latch makes the steps longer.
+import ./stretch { Beat, Stretch }
+import ./wheel { Wheel, all_strike, strength, unison }
+
+pub const longest_lap = 31
+
+pub data Rival { wheel: Wheel, is_latched: Bool = false } where wheel.lap <= longest_lap
+
+// An axle may be empty. `beat` is where the crank stands.
+pub type Bench { pub readonly axles: List<Rival?>, pub readonly beat: Beat = 1 }
+  claim latches_hold(@axles, @beat)
+
+spec fn latches_hold(axles: [Rival?], beat: Size) -> Bool {
+  every axle in axles {
+    if axle is some(rival) and rival.is_latched { rival.wheel.strikes(beat) }
+  }
+}
+
+pub fn Bench.new(axle_count: Size) -> Bench { Bench { axles: List.filled(axle_count, none) } }
+
+pub fn Bench.wheels(self) -> List<Wheel> { @axles.filter_map(axle => axle?.wheel) }
+
+pub fn Bench.free_axle(self) -> Size? { @axles.find_where(axle => axle is none) }
+
+pub fn Bench.is_fully_latched(self) -> Bool { @axles.all(axle => axle?.is_latched else false) }
+
+pub fn Bench.strengths(self, stretch: Stretch) -> List<Int> {
+  wheels = @wheels()
+  stretch.beats().map(beat => strength(wheels, beat))
+}
+
+pub fn Bench.mount(edit self, axle: Size, wheel: Wheel) {
+  require wheel.lap <= longest_lap
+
+  @axles[axle] = Rival { wheel }
+}
+
+pub fn Bench.clear(edit self, axle: Size) { @axles[axle] = none }
+
+// A latch only catches on a wheel that's striking.
+pub fn Bench.toggle_latch(edit self, axle: Size) {
+  rival = @axles[axle] else return
+  @axles[axle] = Rival { ..rival, is_latched: not rival.is_latched and rival.wheel.strikes(@beat) }
+}
+
+fn Bench.latched_wheels(self) -> List<Wheel> {
+  claim every beat: Size { all_strike(result, beat) == latches_hold(@axles, beat) }
+
+  var wheels = List<Wheel>()
+  for axle in @axles {
+    if axle is some(rival) and rival.is_latched { wheels.push(rival.wheel) }
+  }
+
+  wheels
+}
+
+// The beats on which the crank may stop.
+fn Bench.stops(self) -> Wheel {
+  claim every beat: Size { result.strikes(beat) == latches_hold(@axles, beat) }
+
+  unison(@latched_wheels()) else panic("the latched wheels are all striking now")
+}
+
+pub fn Bench.stride(self) -> Int { @stops().lap }
+
+pub fn Bench.next_stop(self) -> Beat? {
+  claim if result is some(stop) { stop > @beat and latches_hold(@axles, stop) }
+  claim if result is some(stop) {
+    every passed in @beat + 1..stop { not latches_hold(@axles, passed) }
+  }
+
+  Beat.of(@beat + @stride())
+}
+
+pub fn Bench.previous_stop(self) -> Beat? {
+  claim if result is some(stop) { stop < @beat and latches_hold(@axles, stop) }
+  claim every passed in (result else 0) + 1..@beat { not latches_hold(@axles, passed) }
+
+  Beat.of(@beat - @stride())
+}
+
+pub fn Bench.turn_forward(edit self) { @beat = @next_stop() else return }
+
+pub fn Bench.turn_back(edit self) { @beat = @previous_stop() else return }
+
+pub fn Bench.rewind(edit self) {
+  @axles = @axles.map(axle => axle.map(rival => Rival { wheel: rival.wheel }))
+  @beat = 1
+}
