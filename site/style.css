@@ -11,6 +11,8 @@
   --foreground: #ece8dc;
   --muted-foreground: #a6aecb;
   --accent: #28315a;
+  --sidebar: #161d38;
+  --primary-text: #f2c265;
   --well: #0f152d;
   --brass: #f2c265;
   --ink: #17122b;
@@ -53,3 +55,11 @@ h1, h2, h3, p, ul, ol {
   color: var(--muted-foreground);
   font-size: 0.85rem;
 }
+
+/* A rival wheel has the same color on the bench and in the notebook. */
+.axle-0 { --wheel: #6fd6e3; }
+.axle-1 { --wheel: #c9a6ff; }
+.axle-2 { --wheel: #9be08a; }
+.axle-3 { --wheel: #ff9fd0; }
+.axle-4 { --wheel: #8fb1ff; }
+.axle-5 { --wheel: #e9e4d6; }

@@ -3,6 +3,7 @@ import ./sound/speaker { BrowserSpeaker, Speaker }
 import ./state/playback
 import ./state/session
 import ./views/listening { Listening }
+import ./views/workbench { Workbench }
 
 with Speaker = BrowserSpeaker {}
 
@@ -19,7 +20,10 @@ view Page() {
         <Icon name={if playback.is_muted { icons.volume_x } else { icons.volume_2 }}/>
       </button>
       <h2>"{session.puzzle.level.title} No. {session.puzzle.number}"</h2>
-      <Listening/>
+      <div class="desk">
+        <Listening/>
+        <Workbench/>
+      </div>
     </main>
   </div>
 }

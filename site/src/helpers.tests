@@ -12,6 +12,12 @@ pub fn listen(tab: BrowserTab, start: Int) {
   wait(7s)
 }
 
+pub fn build(tab: BrowserTab, number: Int, lap: Int, first: Int) {
+  tab.click("Add wheel {number}")
+  tab.type("Lap of wheel {number}", "{lap}")
+  tab.type("First strike of wheel {number}", "{first}")
+}
+
 pub fn text_of(tab: BrowserTab, selector: Str) -> Text { tab.texts(css(selector)).join(" | ") }
 
 // For each beat of the stretch, how many marks match the selector.

@@ -7,11 +7,17 @@ import ../sound/synth { Note }
 import ./session
 
 // On a first hearing, the notebook fills in as the beats go by.
-pub type Piece = first_hearing | tower
+pub type Piece = first_hearing | tower | bench | both
 
 pub data Playhead { piece: Piece, stretch: Stretch, beat: Size }
 
 pub var playhead: Playhead? = none
+
+// The rivals turn while the bench is played, and otherwise stand where the crank left them.
+pub live bench_beat: Size = match @playhead {
+  some(now) if now.piece is :bench | :both => now.beat
+  else => session.bench.beat
+}
 
 live muted = storage.slot("chime-tower-muted", false)
 pub live is_muted = @muted.value
@@ -54,5 +60,7 @@ fn notes_for(piece: Piece, stretch: Stretch) -> List<Note> {
   tower = session.game.tower.hear(stretch).map(clue => clue.strength)
   match piece {
     :first_hearing | :tower => score.solo(:tower, tower)
+    :bench => score.solo(:bench, session.bench.strengths(stretch))
+    :both => score.duet(tower, session.bench.strengths(stretch))
   }
 }

@@ -1,12 +1,19 @@
 // The puzzle that's open, and the player's moves in it.
 import router
+import ../rules/bench { Bench }
 import ../rules/game { Game, Hearing }
 import ../rules/puzzle { Puzzle }
 import ../rules/stretch { Stretch }
+import ../rules/wheel { Wheel }
 
 pub live puzzle = Puzzle.from_code(router.query("tower") else "")
   else Puzzle { level: :gatehouse, number: 1 }
 
 pub var game = Game(@puzzle.level, @puzzle.deal())
+pub var bench = Bench(@puzzle.level.wheel_count)
 
 pub fn listen(stretch: Stretch) -> Hearing { @game.listen(stretch) }
+
+pub fn mount(axle: Size, wheel: Wheel) { @bench.mount(axle, wheel) }
+
+pub fn clear(axle: Size) { @bench.clear(axle) }

@@ -74,6 +74,25 @@
   filter: drop-shadow(0 0 5px #f2c26588);
 }
 
+.explained { background: var(--wheel); }
+
+.extra {
+  border: 1.5px dashed var(--wrong);
+  background: #ff5a4d26;
+  color: var(--wheel);
+}
+
+.agreement, .matched {
+  display: flex;
+  align-items: center;
+  gap: 6px;
+  color: var(--brass);
+  font-size: 0.78rem;
+}
+
+.matched { color: var(--right); }
+.too-many { color: var(--wrong); }
+
 .beat-number {
   color: var(--muted-foreground);
   font-size: 0.72rem;

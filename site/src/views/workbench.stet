@@ -1,0 +1,111 @@
+// The panel in which the player builds rival wheels.
+import icons { Icon }
+import ../rules/bench { Rival }
+import ../rules/wheel { Wheel, have_different_laps }
+import ../state/playback
+import ../state/session
+import ./gear { Gear }
+
+pub view Workbench() {
+  <section class="panel" aria-labelledby="bench-title">
+    <h3 id="bench-title">"Build rival wheels"</h3>
+    <ol class="axles" tabindex="-1">
+      for axle, mounted in session.bench.axles key axle {
+        <li class="axle-{axle}">
+          if mounted is some(rival) {
+            <RivalRow axle={axle} rival={rival}/>
+          } else {
+            <EmptyAxle axle={axle}/>
+          }
+        </li>
+      }
+    </ol>
+    if not have_different_laps(session.bench.wheels()) {
+      <p class="twins">"Two of these have the same lap. The tower's never do."</p>
+    }
+  </section>
+}
+
+view EmptyAxle(axle: Size) {
+  fn add() {
+    var lap = session.game.level.shortest_lap
+    while session.bench.wheels().any(wheel => wheel.lap == lap) { lap += 1 }
+    session.mount(axle, Wheel { lap, first: 1 })
+    Window.focus("lap-{axle}")
+  }
+
+  <button class="plain vacant" on.click={add()}>
+    <span class="socket"><Icon name={icons.plus}/></span>
+    "Add wheel {axle + 1}"
+  </button>
+}
+
+view RivalRow(axle: Size, rival: Rival) {
+  live level = session.game.level
+  live name = "wheel {axle + 1}"
+
+  <Gear class="picture" wheel={rival.wheel} beat={playback.bench_beat}/>
+  <Stepper
+    id="lap-{axle}"
+    label="Lap"
+    owner={@name}
+    number={rival.wheel.lap}
+    low={@level.shortest_lap}
+    high={@level.longest_lap}
+    on.choose={session.mount(axle, Wheel.through(rival.wheel.first, value))}
+  />
+  <Stepper
+    id="first-{axle}"
+    label="First strike"
+    owner={@name}
+    number={rival.wheel.first}
+    low={1}
+    high={rival.wheel.lap}
+    on.choose={session.mount(axle, Wheel.through(value, rival.wheel.lap))}
+  />
+  <button
+    class="ghost icon small remove"
+    aria-label="Remove {@name}"
+    on.click={session.clear(axle)}
+  >
+    <Icon name={icons.x}/>
+  </button>
+}
+
+// Stepping past either end goes round to the other, as a wheel would.
+view Stepper(
+  id: HtmlName,
+  label: Str,
+  owner: Str,
+  number: Int,
+  low: Int,
+  high: Int,
+  on.choose: Int,
+) {
+  fn step(change: Int) {
+    on.choose(low + (number + change - low).floor_mod(high - low + 1))
+  }
+
+  <div class="stepper">
+    <span aria-hidden="true">{label}</span>
+    <button
+      class="plain"
+      tabindex="-1"
+      aria-label="{label} of {owner}, one less"
+      on.click={step(-1)}
+    >
+      "−"
+    </button>
+    <select id={id} aria-label="{label} of {owner}" value={number} on.change={on.choose(value)}>
+      for choice in low..=high { <option value={choice}>"{choice}"</option> }
+    </select>
+    <button
+      class="plain"
+      tabindex="-1"
+      aria-label="{label} of {owner}, one more"
+      on.click={step(1)}
+    >
+      "+"
+    </button>
+  </div>
+}

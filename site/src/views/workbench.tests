@@ -1,0 +1,72 @@
+import test_tabs { BrowserTab, css, wait }
+import ../helpers { SilentSpeaker, build, listen, marks, open_chapel, sounded, text_of }
+import ../sound/speaker { Speaker }
+
+with test_tabs, Speaker = SilentSpeaker {}
+
+test "a rival's strikes replace the bells that they explain, and the rest are extra" {
+  tab = open_chapel()
+  listen(tab, 1)
+  build(tab, 2, 3, 2)
+  expect marks(tab, 1, ".explained.axle-1") == [0, 0, 0, 0, 1, 0, 0, 1, 0, 0, 1, 0]
+  expect marks(tab, 1, ".extra") == [0, 1, 0, 0, 0, 0, 0, 0, 0, 0, 0, 0]
+  expect marks(tab, 1) == [0, 0, 0, 0, 1, 0, 0, 0, 0, 0, 0, 0]
+  tab.click("First strike of wheel 2, one more")
+  tab.click("Lap of wheel 2, one more")
+  expect text_of(tab, ".agreement") == "3 unexplained 2 extra"
+  tab.click("Remove wheel 2")
+  expect text_of(tab, ".agreement") == "4 unexplained"
+}
+
+test "the true wheels match every stretch" {
+  tab = open_chapel()
+  for start in [1, 5000] { listen(tab, start) }
+  build(tab, 1, 14, 5)
+  build(tab, 2, 6, 5)
+  build(tab, 3, 11, 8)
+  expect text_of(tab, ".agreement") == "Matched | Matched"
+  expect text_of(tab, "[data-start='1'] .explained") == "14 | 6 | 11 | 6"
+}
+
+test "the bench plays alone or against the tower, for free" {
+  tab = open_chapel()
+  listen(tab, 1)
+  expect tab.is_disabled("Bench, beats 1–12")
+  build(tab, 1, 4, 2)
+  tab.click("Bench, beats 1–12")
+  expect sounded(:marimba) == [0, 1, 0, 0, 0, 1, 0, 0, 0, 1, 0, 0] and sounded(:bell).sum() == 0
+  tab.click("Both, beats 1–12")
+  expect sounded(:marimba) == [0, 1, 0, 0, 0, 1, 0, 0, 0, 1, 0, 0]
+  expect sounded(:bell) == [0, 0, 0, 0, 2, 0, 0, 1, 0, 0, 1, 0]
+  expect text_of(tab, ".candles") == "3 candles left"
+}
+
+fn rotation(tab: BrowserTab) -> Text { tab.attribute(css(".axles .rotor"), "style") else "" }
+
+test "a rival turns a tooth on each beat, and goes on forward as it strikes" {
+  tab = open_chapel()
+  listen(tab, 1)
+  build(tab, 1, 4, 1)
+  tab.click("Bench, beats 1–12")
+  wait(500ms)
+  expect rotation(tab).contains(" 90deg") and tab.count(css(".axles .striking")) == 0
+  wait(1400ms)
+  expect rotation(tab).contains(" 360deg") and tab.count(css(".axles .striking")) == 1
+}
+
+test "the steppers go round, and a shortened wheel keeps its strike" {
+  tab = open_chapel()
+  build(tab, 1, 14, 1)
+  tab.click("First strike of wheel 1, one less")
+  expect tab.value("First strike of wheel 1") == "14"
+  tab.click("Lap of wheel 1, one more")
+  expect tab.value("Lap of wheel 1") == "3" and tab.value("First strike of wheel 1") == "2"
+}
+
+test "a new wheel has a lap of its own, and a repeated lap gets a warning" {
+  tab = open_chapel()
+  for number in [1, 2] { tab.click("Add wheel {number}") }
+  expect tab.is_focused("Lap of wheel 2") and tab.count(css(".twins")) == 0
+  tab.click("Lap of wheel 2, one less")
+  expect tab.count(css(".twins")) == 1
+}
