@@ -1,5 +1,6 @@
 import icons { Icon }
 import ./sound/speaker { BrowserSpeaker, Speaker }
+import ./state/calipers
 import ./state/playback
 import ./state/session
 import ./views/listening { Listening }
@@ -8,7 +9,7 @@ import ./views/workbench { Workbench }
 with Speaker = BrowserSpeaker {}
 
 view Page() {
-  <div class="page dark">
+  <div class="page dark" on.keydown.escape={calipers.put_down()}>
     <h1>"Midnight in the Chime Tower"</h1>
     <main>
       <button

@@ -18,6 +18,8 @@ pub fn build(tab: BrowserTab, number: Int, lap: Int, first: Int) {
   tab.type("First strike of wheel {number}", "{first}")
 }
 
+pub fn cell(beat: Int) -> Text { css("[data-beat='{beat}']") }
+
 pub fn text_of(tab: BrowserTab, selector: Str) -> Text { tab.texts(css(selector)).join(" | ") }
 
 // For each beat of the stretch, how many marks match the selector.

@@ -10,3 +10,5 @@ pub table Level | title: Str | wheel_count: Size | shortest_lap: Int | longest_l
 }
 
 claim every level: Level { level.par < level.candles }
+
+pub fn Level.allows_lap(self, lap: Int) -> Bool { @shortest_lap <= lap <= @longest_lap }

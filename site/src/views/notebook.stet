@@ -1,18 +1,35 @@
 // The stretches that have been heard, with a mark for each strike.
 import icons { Icon }
-import ../rules/marks { Mark, Tally, marks_for, tally }
+import ../rules/marks { Tally, tally }
 import ../rules/stretch { Stretch }
-import ../rules/tower { Clue }
+import ../state/calipers
 import ../state/playback { Piece }
 import ../state/session
+import ./beats { Beats }
 
 pub view Notebook() {
   if session.game.stretches.is_empty() {
     <p class="blank hint">"What you hear is written down here, with a bell for each strike."</p>
+  } else {
+    <p class="calipers hint" class.open={calipers.anchor is not none} aria-live="polite">
+      <Icon name={icons.drafting_compass}/>{calipers_hint()}
+    </p>
   }
   for stretch in session.game.stretches.sorted_by(stretch => stretch.start) {
     <StretchRow stretch={stretch}/>
   }
+}
+
+fn calipers_hint() -> Text {
+  level = session.game.level
+  if session.bench.free_axle() is none {
+    return "The bench is full. Remove a wheel to try another."
+  }
+
+  anchor = calipers.anchor else return "Pick two beats to build a wheel that strikes on both."
+  span = calipers.span else return "From beat {anchor.with_commas()}, pick the wheel's next strike."
+  if level.allows_lap(span) { return "That's a lap of {span}." }
+  "A lap here is from {level.shortest_lap} to {level.longest_lap} beats, not {span.with_commas()}."
 }
 
 view StretchRow(stretch: Stretch) {
@@ -29,12 +46,7 @@ view StretchRow(stretch: Stretch) {
         <PlayButton piece={:both} stretch={stretch} label="Both"/>
       </div>
     </header>
-    <div class="beats">
-      for clue in @clues key clue.beat {
-        is_to_come = @is_new and playback.playhead is some(now) and now.beat < clue.beat
-        <BeatCell clue={clue} is_to_come={is_to_come}/>
-      }
-    </div>
+    <Beats stretch={stretch}/>
   </article>
 }
 
@@ -65,31 +77,4 @@ view PlayButton(piece: Piece, stretch: Stretch, label: Str) {
     <Icon name={if @is_playing { icons.square } else { icons.play }}/>
     {label}
   </button>
-}
-
-view BeatCell(clue: Clue, is_to_come: Bool) {
-  <div
-    class="beat"
-    class.sounding={playback.playhead?.beat == clue.beat}
-    class.to-come={is_to_come}
-    data-beat={clue.beat}
-  >
-    <span class="marks">
-      for i, mark in marks_for(session.bench, clue) key i { <Strike mark={mark}/> }
-    </span>
-    <span class="beat-number">{short_number(clue.beat)}</span>
-  </div>
-}
-
-view Strike(mark: Mark) {
-  match mark {
-    :unexplained => <span class="mark unexplained"><Icon name={icons.bell}/></span>
-    :explained(axle, lap) => <span class="mark explained axle-{axle}">"{lap}"</span>
-    :extra(axle, lap) => <span class="mark extra axle-{axle}">"{lap}"</span>
-  }
-}
-
-// A cell has room for three characters, and its row's heading has the number in full.
-fn short_number(beat: Int) -> Text {
-  if beat < 1000 { "{beat}" } else { "’{(beat % 100).zero_pad(2)}" }
 }
