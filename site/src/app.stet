@@ -1,4 +1,5 @@
 import icons { Icon }
+import widgets/tooltips
 import ./sound/speaker { BrowserSpeaker, Speaker }
 import ./state/calipers
 import ./state/playback
@@ -26,5 +27,6 @@ view Page() {
         <Workbench/>
       </div>
     </main>
+    <tooltips.Tooltips/>
   </div>
 }

@@ -1,6 +1,8 @@
 // The moves that both change the game and make a sound.
+import ../rules/bench { Bench }
 import ../rules/game { Hearing }
 import ../rules/stretch { Stretch }
+import ../rules/wheel { strength }
 import ./playback
 import ./session
 
@@ -13,4 +15,9 @@ pub fn listen(stretch: Stretch) -> Hearing {
   }
 
   hearing
+}
+
+pub fn crank(turn: fn(edit Bench)) {
+  session.change_bench(turn)
+  playback.strike(:bench, strength(session.bench.wheels(), session.bench.beat))
 }

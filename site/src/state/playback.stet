@@ -1,7 +1,7 @@
 // What's sounding now, so that the pictures can keep time with it.
 import storage
 import ../rules/stretch { Stretch }
-import ../sound/score { beat_time }
+import ../sound/score { Voice, beat_time }
 import ../sound/speaker { Speaker }
 import ../sound/synth { Note }
 import ./session
@@ -35,6 +35,12 @@ pub action play(piece: Piece, stretch: Stretch) {
   }
 
   @playhead = none
+}
+
+// Sounds a single beat.
+pub fn strike(voice: Voice, strength: Int) {
+  stop()
+  sound(score.solo(voice, [strength]))
 }
 
 pub fn stop() {

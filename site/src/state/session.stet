@@ -14,6 +14,6 @@ pub var bench = Bench(@puzzle.level.wheel_count)
 
 pub fn listen(stretch: Stretch) -> Hearing { @game.listen(stretch) }
 
-pub fn mount(axle: Size, wheel: Wheel) { @bench.mount(axle, wheel) }
+pub fn change_bench(change: fn(edit Bench)) { change(edit @bench) }
 
-pub fn clear(axle: Size) { @bench.clear(axle) }
+pub fn mount(axle: Size, wheel: Wheel) { change_bench(bench => bench.mount(axle, wheel)) }

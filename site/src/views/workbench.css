@@ -79,6 +79,24 @@
 .stepper button:last-child { border-radius: 0 8px 8px 0; }
 .stepper button:hover { background: var(--accent); }
 
+.axles .icon {
+  flex: none;
+  width: 32px;
+  height: 32px;
+  min-height: 0;
+}
+
+.latch:enabled {
+  border-color: var(--wheel);
+  color: var(--wheel);
+  box-shadow: 0 0 10px -2px var(--wheel);
+}
+
+.latch[aria-pressed="true"] {
+  background: var(--wheel);
+  color: var(--ink);
+}
+
 .twins {
   color: var(--wrong);
   font-size: 0.85rem;

@@ -4,6 +4,7 @@ import ../rules/bench { Rival }
 import ../rules/wheel { Wheel, have_different_laps }
 import ../state/playback
 import ../state/session
+import ./crank { Crank }
 import ./gear { Gear }
 
 pub view Workbench() {
@@ -23,6 +24,7 @@ pub view Workbench() {
     if not have_different_laps(session.bench.wheels()) {
       <p class="twins">"Two of these have the same lap. The tower's never do."</p>
     }
+    if not session.bench.wheels().is_empty() { <Crank/> }
   </section>
 }
 
@@ -64,9 +66,19 @@ view RivalRow(axle: Size, rival: Rival) {
     on.choose={session.mount(axle, Wheel.through(value, rival.wheel.lap))}
   />
   <button
-    class="ghost icon small remove"
+    class="icon small latch"
+    aria-label="Latch {@name}"
+    aria-pressed={rival.is_latched}
+    data-tip={if rival.is_latched { "Unlatch" } else { "Latch, when this wheel is striking" }}
+    disabled={not rival.wheel.strikes(session.bench.beat)}
+    on.click={session.change_bench(bench => bench.toggle_latch(axle))}
+  >
+    <Icon name={if rival.is_latched { icons.lock } else { icons.lock_open }}/>
+  </button>
+  <button
+    class="ghost icon small"
     aria-label="Remove {@name}"
-    on.click={session.clear(axle)}
+    on.click={session.change_bench(bench => bench.clear(axle))}
   >
     <Icon name={icons.x}/>
   </button>

@@ -1,0 +1,53 @@
+// The crank, which turns the rival wheels to find where they strike together.
+import icons { Icon }
+import ../rules/bench { Bench }
+import ../rules/wheel { unison }
+import ../state/moves
+import ../state/session
+
+pub view Crank() {
+  live stride = session.bench.stride().with_commas()
+
+  <div class="crank" class.aligned={session.bench.is_fully_latched()}>
+    <p class="position" role="status">"Bench at beat " <b>{session.bench.beat.with_commas()}</b></p>
+    <button
+      class="ghost icon"
+      aria-label="Rewind"
+      data-tip="Unlatch, and go back to beat 1"
+      on.click={moves.crank(bench => bench.rewind())}
+    >
+      <Icon name={icons.rotate_ccw}/>
+    </button>
+    <button
+      aria-label="Crank back"
+      disabled={session.bench.previous_stop() is none}
+      on.click={moves.crank(bench => bench.turn_back())}
+    >
+      <Icon name={icons.chevron_left}/>
+      "Back"
+    </button>
+    <button
+      class="forward"
+      disabled={session.bench.next_stop() is none}
+      on.click={moves.crank(bench => bench.turn_forward())}
+    >
+      "Crank +{@stride}"
+      <Icon name={icons.chevron_right}/>
+    </button>
+  </div>
+  <p class="crank-hint hint">{advice(session.bench)}</p>
+}
+
+fn advice(bench: Bench) -> Text {
+  if unison(bench.wheels()) is none {
+    "These wheels never all strike together, so they can't be the tower's."
+  } else if bench.stride() == 1 {
+    "Crank until a wheel strikes, and latch it. The crank will then stop only on its strikes."
+  } else if not bench.is_fully_latched() {
+    "What's latched strikes every {bench.stride().with_commas()} beats. Latch the next wheel that joins in."
+  } else if bench.previous_stop() is not none {
+    "They all strike here, but not for the first time. Crank back."
+  } else {
+    "This is the first beat on which all your wheels strike."
+  }
+}

@@ -1,0 +1,53 @@
+import test_tabs { BrowserTab }
+import ../helpers { SilentSpeaker, build, open_chapel, sounded, text_of }
+import ../sound/speaker { Speaker }
+
+with test_tabs, Speaker = SilentSpeaker {}
+
+// Builds the chapel's true wheels, and latches each one as soon as it strikes.
+pub fn crank_to_midnight(tab: BrowserTab) {
+  build(tab, 1, 6, 5)
+  build(tab, 2, 11, 8)
+  build(tab, 3, 14, 5)
+  for _ in 0..4 { tab.click("Crank +1") }
+  tab.click("Latch wheel 1")
+  tab.click("Latch wheel 3")
+  for _ in 0..4 {
+    expect tab.is_disabled("Latch wheel 2")
+    tab.click("Crank +42")
+  }
+
+  tab.click("Latch wheel 2")
+}
+
+test "cranking and latching finds the first beat on which all the rivals strike" {
+  tab = open_chapel()
+  crank_to_midnight(tab)
+  expect text_of(tab, ".position") == "Bench at beat 173" and sounded(:marimba)[0] == 3
+  expect text_of(tab, ".crank-hint") == "This is the first beat on which all your wheels strike."
+  expect tab.is_disabled("Crank back")
+
+  tab.click("Crank +462")
+  expect text_of(tab, ".position") == "Bench at beat 635"
+  expect text_of(tab, ".crank-hint").contains("not for the first time")
+  tab.click("Crank back")
+  expect text_of(tab, ".position") == "Bench at beat 173"
+}
+
+test "changing or removing a latched wheel frees the crank, and so does rewinding" {
+  tab = open_chapel()
+  crank_to_midnight(tab)
+  tab.click("Lap of wheel 3, one less")
+  expect text_of(tab, ".forward") == "Crank +66"
+  tab.click("Remove wheel 1")
+  expect text_of(tab, ".crank-hint").contains("every 11 beats")
+  tab.click("Rewind")
+  expect text_of(tab, ".position, .forward") == "Bench at beat 1 | Crank +1"
+}
+
+test "wheels that can never meet are pointed out" {
+  tab = open_chapel()
+  build(tab, 1, 4, 1)
+  build(tab, 2, 6, 2)
+  expect text_of(tab, ".crank-hint").contains("never all strike together")
+}
