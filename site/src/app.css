@@ -1,13 +1,26 @@
-main { padding: 16px 20px 32px; }
+main {
+  display: grid;
+  grid-template-columns: minmax(0, 1fr);
+  align-content: start;
+  gap: 14px;
+  padding: 14px 20px 32px;
+}
 
 .desk {
   display: grid;
-  grid-template-columns: minmax(0, 1fr) 370px;
+  grid-template: auto 1fr / minmax(0, 1fr) 372px;
   align-items: start;
-  gap: 16px;
+  gap: 14px;
+}
+
+.side {
+  position: sticky;
+  top: 14px;
+  grid-row: span 2;
 }
 
 @media (width < 860px) {
   main { padding-inline: 10px; }
-  .desk { grid-template-columns: minmax(0, 1fr); }
+  .desk { grid-template: none / minmax(0, 1fr); }
+  .side { position: static; grid-row: auto; }
 }

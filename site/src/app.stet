@@ -1,9 +1,12 @@
 import icons { Icon }
+import widgets/dialog
 import widgets/tooltips
 import ./sound/speaker { BrowserSpeaker, Speaker }
 import ./state/calipers
 import ./state/playback
 import ./state/session
+import ./views/answer { Answer }
+import ./views/ending { Ending }
 import ./views/listening { Listening }
 import ./views/workbench { Workbench }
 
@@ -22,11 +25,14 @@ view Page() {
         <Icon name={if playback.is_muted { icons.volume_x } else { icons.volume_2 }}/>
       </button>
       <h2>"{session.puzzle.level.title} No. {session.puzzle.number}"</h2>
+      if session.game.is_over() { <Ending/> }
       <div class="desk">
         <Listening/>
-        <Workbench/>
+        <div class="side"><Workbench/></div>
+        if not session.game.is_over() { <Answer/> }
       </div>
     </main>
+    <dialog.ConfirmDialog/>
     <tooltips.Tooltips/>
   </div>
 }

@@ -18,6 +18,11 @@ pub fn build(tab: BrowserTab, number: Int, lap: Int, first: Int) {
   tab.type("First strike of wheel {number}", "{first}")
 }
 
+pub fn call_midnight(tab: BrowserTab, beat: Int) {
+  tab.type("Midnight is beat", "{beat}")
+  tab.click("Call midnight")
+}
+
 pub fn cell(beat: Int) -> Text { css("[data-beat='{beat}']") }
 
 pub fn text_of(tab: BrowserTab, selector: Str) -> Text { tab.texts(css(selector)).join(" | ") }

@@ -23,6 +23,23 @@ pub fn duet(tower: [Int], bench: [Int]) -> List<Note> {
   ticks(tower.size) + strikes(:tower, tower, 0.1) + strikes(:bench, bench, 0.9)
 }
 
+// These are two of the Westminster changes, in the chime's own key.
+const peal = [440.0, 554.4, 493.9, 329.6, 440.0, 493.9, 554.4, 440.0]
+
+// The beats up to midnight. After a breath, the great bells ring a peal for a win, or else toll
+// once.
+pub fn finale(strengths: [Int], is_won: Bool) -> List<Note> {
+  var notes = solo(:tower, strengths), at = time_of(strengths.size + 1)
+  if is_won {
+    for i, pitch in peal {
+      notes.push(Note { at, instrument: :great_bell, pitch, volume: 0.25 })
+      at += time_of(if i % 4 == 3 { 2 } else { 1 })
+    }
+  }
+
+  notes + [Note { at, instrument: :great_bell, pitch: 220.0, volume: 0.45 }]
+}
+
 fn time_of(beat: Int) -> F64 { F64(beat * beat_time.ms()) / 1000.0 }
 
 fn ticks(count: Size) -> List<Note> {

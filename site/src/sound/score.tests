@@ -30,5 +30,6 @@ test "in a duet, the tower is on the left and the bench on the right" {
 
 test "six wheels don't clip, even on every beat" {
   expect not clips(solo(each(Voice.tower, :bench), [6; 12]))
+  expect not clips(finale([6; 12], true))
   expect not clips(duet([6; 12], [6; 12]))
 }

@@ -1,13 +1,13 @@
 // The moves that both change the game and make a sound.
 import ../rules/bench { Bench }
-import ../rules/game { Hearing }
-import ../rules/stretch { Stretch }
+import ../rules/game { Hearing, Verdict }
+import ../rules/stretch { Beat, Stretch }
 import ../rules/wheel { strength }
 import ./playback
 import ./session
 
 pub fn listen(stretch: Stretch) -> Hearing {
-  hearing = session.listen(stretch)
+  hearing = session.change_game(game => game.listen(stretch))
   match hearing {
     :fresh => playback.play(:first_hearing, stretch)
     :replay => playback.play(:tower, stretch)
@@ -20,4 +20,25 @@ pub fn listen(stretch: Stretch) -> Hearing {
 pub fn crank(turn: fn(edit Bench)) {
   session.change_bench(turn)
   playback.strike(:bench, strength(session.bench.wheels(), session.bench.beat))
+}
+
+pub fn call(beat: Beat) -> Verdict {
+  verdict = session.change_game(game => game.call(beat))
+  if session.game.is_over() {
+    show_ending()
+  } else if verdict == :wrong {
+    playback.strike(:tower, strength(session.game.tower.wheels, beat))
+  }
+
+  verdict
+}
+
+pub fn give_up() {
+  session.change_game(game => game.give_up())
+  show_ending()
+}
+
+fn show_ending() {
+  playback.play_finale()
+  Window.focus("ending")
 }

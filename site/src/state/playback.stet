@@ -1,13 +1,13 @@
 // What's sounding now, so that the pictures can keep time with it.
 import storage
-import ../rules/stretch { Stretch }
+import ../rules/stretch { Stretch, stretch_size }
 import ../sound/score { Voice, beat_time }
 import ../sound/speaker { Speaker }
 import ../sound/synth { Note }
 import ./session
 
 // On a first hearing, the notebook fills in as the beats go by.
-pub type Piece = first_hearing | tower | bench | both
+pub type Piece = first_hearing | tower | bench | both | finale
 
 pub data Playhead { piece: Piece, stretch: Stretch, beat: Size }
 
@@ -17,6 +17,14 @@ pub var playhead: Playhead? = none
 pub live bench_beat: Size = match @playhead {
   some(now) if now.piece is :bench | :both => now.beat
   else => session.bench.beat
+}
+
+// Where the tower's own wheels stand, once they can be seen.
+pub live revealed_beat: Size = @tower_beat else session.game.tower.midnight
+
+pub live tower_beat: Size? = match @playhead {
+  some(now) if now.piece != :bench => now.beat
+  else => none
 }
 
 live muted = storage.slot("chime-tower-muted", false)
@@ -35,6 +43,10 @@ pub action play(piece: Piece, stretch: Stretch) {
   }
 
   @playhead = none
+}
+
+pub fn play_finale() {
+  play(:finale, Stretch { start: session.game.tower.midnight - stretch_size + 1 })
 }
 
 // Sounds a single beat.
@@ -66,6 +78,7 @@ fn notes_for(piece: Piece, stretch: Stretch) -> List<Note> {
   tower = session.game.tower.hear(stretch).map(clue => clue.strength)
   match piece {
     :first_hearing | :tower => score.solo(:tower, tower)
+    :finale => score.finale(tower, session.game.is_won())
     :bench => score.solo(:bench, session.bench.strengths(stretch))
     :both => score.duet(tower, session.bench.strengths(stretch))
   }

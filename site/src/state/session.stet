@@ -1,9 +1,8 @@
 // The puzzle that's open, and the player's moves in it.
 import router
 import ../rules/bench { Bench }
-import ../rules/game { Game, Hearing }
+import ../rules/game { Game }
 import ../rules/puzzle { Puzzle }
-import ../rules/stretch { Stretch }
 import ../rules/wheel { Wheel }
 
 pub live puzzle = Puzzle.from_code(router.query("tower") else "")
@@ -12,7 +11,7 @@ pub live puzzle = Puzzle.from_code(router.query("tower") else "")
 pub var game = Game(@puzzle.level, @puzzle.deal())
 pub var bench = Bench(@puzzle.level.wheel_count)
 
-pub fn listen(stretch: Stretch) -> Hearing { @game.listen(stretch) }
+pub fn change_game<R: Owned>(change: fn(edit Game) -> R) -> R { change(edit @game) }
 
 pub fn change_bench(change: fn(edit Bench)) { change(edit @bench) }
 

@@ -1,0 +1,17 @@
+form, label {
+  display: flex;
+  flex-flow: row wrap;
+  align-items: center;
+  gap: 8px 10px;
+}
+
+input { width: 8.5rem; }
+.calls { margin-left: auto; }
+
+.miss {
+  display: flex;
+  align-items: center;
+  gap: 8px;
+  color: var(--wrong);
+  font-size: 0.9rem;
+}

@@ -1,0 +1,73 @@
+// The panel in which the player names midnight.
+import icons { Icon }
+import widgets/dialog
+import ../rules/stretch { Beat }
+import ../rules/tower { Clue, quiet_beats }
+import ../state/moves
+import ../state/session
+
+pub view Answer() {
+  <section class="panel" aria-labelledby="answer-title">
+    <header>
+      <h3 id="answer-title">"Name the hour"</h3>
+      <p class="calls hint">"{session.game.calls_left().with_noun("call", "calls")} left"</p>
+      <button class="ghost small" on.click={ask_to_give_up()}>"Give up"</button>
+    </header>
+    <CallForm/>
+    for clue in session.game.wrong_calls() key clue.beat {
+      <p class="miss" role="alert"><Icon name={icons.bell_off}/>{explain_miss(clue)}</p>
+    }
+  </section>
+}
+
+view CallForm() {
+  var beat: Beat? = none
+  var ruled_out: Beat? = none
+  live prediction: Beat? = if session.bench.is_fully_latched() { session.bench.beat } else { none }
+
+  task copy_prediction {
+    restart on @prediction
+
+    if @prediction is not none { @beat = @prediction }
+  }
+
+  fn call() {
+    chosen = @beat else return
+    if moves.call(chosen) == :ruled_out { @ruled_out = chosen }
+  }
+
+  <form on.submit={call()}>
+    <label>
+      "Midnight is beat"
+      <input inputmode="numeric" autocomplete="off" required value={edit @beat}/>
+    </label>
+    <button class.primary={@beat is not none}><Icon name={icons.bell_ring}/>"Call midnight"</button>
+  </form>
+  if @ruled_out is some(known) and @beat == known {
+    <p class="spared hint" role="status">
+      if known <= quiet_beats {
+        "Midnight always comes after beat {quiet_beats}. "
+      } else {
+        "You've already heard that beat {known.with_commas()} isn't midnight. "
+      }
+      "That call wasn't counted."
+    </p>
+  }
+}
+
+fn explain_miss(clue: Clue) -> Text {
+  wheel_count = session.game.level.wheel_count
+  beat = clue.beat.with_commas()
+  if clue.strength == wheel_count {
+    "Every wheel struck on beat {beat}, but not for the first time."
+  } else {
+    "On beat {beat}, {clue.strength} of the {wheel_count} wheels struck."
+  }
+}
+
+action ask_to_give_up() {
+  skip if running
+
+  detail = "You'll see the wheels, and this tower will be over."
+  if await dialog.confirm("Give up?", detail: detail, accept: "Show the wheels") { moves.give_up() }
+}

@@ -1,0 +1,74 @@
+import test_tabs { css, open_tab, wait }
+import ../helpers { SilentSpeaker, call_midnight, listen, open_chapel, sounded, text_of }
+import ../sound/speaker { Speaker }
+import ./crank { crank_to_midnight }
+
+with test_tabs, Speaker = SilentSpeaker {}
+
+test "a whole game: listen, build, crank, and call the beat that the bench found" {
+  tab = open_chapel()
+  for start in [1, 13] { listen(tab, start) }
+  crank_to_midnight(tab)
+  expect tab.value("Midnight is beat") == "173" and tab.count(css(".ending")) == 0
+  tab.click("Call midnight")
+
+  expect text_of(tab, ".ending h3") == "Midnight, on beat 173!" and tab.is_focused(css(".ending"))
+  expect text_of(tab, ".earned") == "Found it | On the first call | Within 2 candles"
+  expect text_of(tab, ".revealed li")
+    == "6 Every 6 from beat 5 | 11 Every 11 from beat 8 | 14 Every 14 from beat 5"
+  expect sounded(:bell) == [1, 0, 0, 0, 0, 1, 0, 0, 0, 0, 0, 3]
+  expect tab.count(css(".revealed .striking")) == 1
+  wait(6s)
+  expect tab.count(css(".revealed .striking")) == 3
+}
+
+test "a wrong call sounds its beat, says what struck, and costs a star" {
+  tab = open_chapel()
+  call_midnight(tab, 89)
+  expect sounded(:bell)[0] == 2
+  call_midnight(tab, 635)
+  expect tab.texts(css(".miss")) == [
+    "On beat 89, 2 of the 3 wheels struck.",
+    "Every wheel struck on beat 635, but not for the first time.",
+  ]
+  expect text_of(tab, ".calls") == "1 call left"
+  call_midnight(tab, 173)
+  expect text_of(tab, ".earned") == "Found it | Within 2 candles"
+}
+
+test "a repeated call, an early one and an empty one aren't counted" {
+  tab = open_chapel()
+  tab.click("Call midnight")
+  for _ in 0..2 { call_midnight(tab, 89) }
+  expect text_of(tab, ".spared").starts_with("You've already heard that beat 89 isn't midnight.")
+  call_midnight(tab, 47)
+  expect text_of(tab, ".spared").starts_with("Midnight always comes after beat 60.")
+  expect text_of(tab, ".calls") == "2 calls left"
+}
+
+test "a large beat can be typed as the page writes it" {
+  tab = open_tab("/?tower=cathedral-1")
+  tab.type("Midnight is beat", "1,924,502")
+  tab.press("enter")
+  expect text_of(tab, ".ending h3") == "Midnight, on beat 1,924,502!"
+}
+
+test "three wrong calls end the game, and what was heard can still be replayed" {
+  tab = open_chapel()
+  listen(tab, 1)
+  for beat in [100, 101, 102] { call_midnight(tab, beat) }
+  expect text_of(tab, ".ending h3") == "Midnight came on beat 173."
+  expect tab.count(css(".earned, form")) == 0
+  tab.click("Tower, beats 1–12")
+  expect sounded(:bell)[4] == 2
+}
+
+test "giving up asks first" {
+  tab = open_chapel()
+  tab.click("Give up")
+  tab.click("Cancel")
+  expect tab.count(css(".ending")) == 0
+  tab.click("Give up")
+  tab.click("Show the wheels")
+  expect text_of(tab, ".ending h3") == "Midnight came on beat 173."
+}

@@ -1,0 +1,57 @@
+// What's shown once a game is over: midnight, the stars, and the wheels that were hidden.
+import icons { Icon }
+import ../rules/game { Star }
+import ../state/playback
+import ../state/session
+import ./gear { Gear }
+
+pub view Ending() {
+  live midnight = session.game.tower.midnight.with_commas()
+
+  <section
+    class="panel ending"
+    class.won={session.game.is_won()}
+    id="ending"
+    tabindex="-1"
+    aria-labelledby="ending-title"
+  >
+    <div class="verdict">
+      <h3 id="ending-title">
+        if session.game.is_won() {
+          "Midnight, on beat {@midnight}!"
+        } else {
+          "Midnight came on beat {@midnight}."
+        }
+      </h3>
+      <ul class="stars">
+        for star in Star.all { <StarLine star={star}/> }
+      </ul>
+      <div class="row">
+        <button on.click={playback.play_finale()}><Icon name={icons.play}/>"Hear midnight"</button>
+      </div>
+    </div>
+    <ul class="revealed" aria-label="The tower's wheels">
+      for wheel in session.game.tower.wheels key wheel.lap {
+        <li>
+          <Gear class="picture" wheel={wheel} beat={playback.revealed_beat}/>
+          <span>"Every {wheel.lap} "</span>
+          <span class="hint">"from beat {wheel.first}"</span>
+        </li>
+      }
+    </ul>
+  </section>
+}
+
+view StarLine(star: Star) {
+  live is_earned = session.game.has_earned(star)
+
+  <li class.earned={@is_earned}>
+    <Icon name={icons.star}/>
+    if not @is_earned { <span class="sr-only">"Missed: "</span> }
+    match star {
+      :found => "Found it"
+      :first_call => "On the first call"
+      :within_par => "Within {session.game.level.par} candles"
+    }
+  </li>
+}
