@@ -12,6 +12,8 @@
   --muted-foreground: #a6aecb;
   --accent: #28315a;
   --sidebar: #161d38;
+  --muted: #1b2344;
+  --destructive: #ff8f86;
   --primary-text: #f2c265;
   --well: #0f152d;
   --brass: #f2c265;

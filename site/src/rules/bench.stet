@@ -2,6 +2,7 @@
 //
 // The crank is the sieve for the Chinese remainder theorem. Once a wheel is latched, the crank only
 // stops on beats where it strikes, so each latch makes the steps longer.
+import json { Json }
 import ./stretch { Beat, Stretch }
 import ./wheel { Wheel, all_strike, strength, unison }
 
@@ -13,10 +14,14 @@ pub data Rival { wheel: Wheel, is_latched: Bool = false } where wheel.lap <= lon
 pub type Bench { pub readonly axles: List<Rival?>, pub readonly beat: Beat = 1 }
   claim latches_hold(@axles, @beat)
 
-spec fn latches_hold(axles: [Rival?], beat: Size) -> Bool {
-  every axle in axles {
-    if axle is some(rival) and rival.is_latched { rival.wheel.strikes(beat) }
-  }
+pub Rival is Json
+pub Bench is Json
+
+fn latches_hold(axles: [Rival?], beat: Size) -> Bool {
+  axles.all(axle => match axle {
+    some(rival) if rival.is_latched => rival.wheel.strikes(beat)
+    else => true
+  })
 }
 
 pub fn Bench.new(axle_count: Size) -> Bench { Bench { axles: List.filled(axle_count, none) } }

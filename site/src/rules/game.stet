@@ -19,6 +19,18 @@ pub type Game {
 
 pub fn Game.new(level: Level, tower: Tower) -> Game { Game { level, tower } }
 
+pub fn Game.restored(
+  level: Level,
+  tower: Tower,
+  stretches: [Stretch],
+  calls: [Beat],
+  gave_up: Bool,
+) -> Game {
+  require stretches.size <= level.candles and calls.size <= calls_allowed
+
+  Game { level, tower, stretches, calls, gave_up }
+}
+
 pub fn Game.candles_left(self) -> Int { @level.candles - @stretches.size }
 
 pub fn Game.calls_left(self) -> Int { calls_allowed - @calls.size }

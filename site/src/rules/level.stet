@@ -1,3 +1,5 @@
+import json { Json }
+
 // The five kinds of tower. A new stretch burns one of the `candles`, and `par` of them are enough
 // to single out the wheels.
 pub table Level | title: Str | wheel_count: Size | shortest_lap: Int | longest_lap: Int | par: Size
@@ -8,6 +10,8 @@ pub table Level | title: Str | wheel_count: Size | shortest_lap: Int | longest_l
   abbey     | "Abbey"     | 5 | 3 | 24 | 4 | 6
   cathedral | "Cathedral" | 6 | 4 | 31 | 5 | 7
 }
+
+pub Level is Json
 
 claim every level: Level { level.par < level.candles }
 

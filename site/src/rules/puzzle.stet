@@ -1,4 +1,5 @@
 // Deals the towers. A puzzle's level and number decide its wheels, so everyone gets the same ones.
+import json { Json }
 import random
 import ./level { Level }
 import ./stretch { Stretch, stretch_size }
@@ -9,6 +10,7 @@ import ./wheel { Wheel }
 pub type PuzzleNumber = Int where 1 <= it <= 999_999
 
 pub data Puzzle { level: Level, number: PuzzleNumber }
+pub Puzzle is Json
 
 // The puzzle's name in an address, such as "abbey-7".
 pub fn Puzzle.code(self) -> Text { "{@level.name}-{@number}" }

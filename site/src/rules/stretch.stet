@@ -1,4 +1,5 @@
 // Beats, and the stretches in which they're heard.
+import json { Json }
 
 pub const stretch_size = 12
 
@@ -8,6 +9,7 @@ pub const last_beat = 999_999_999_999
 pub type Beat = Int where 1 <= it <= last_beat, "Enter a beat from 1 to 999,999,999,999."
 
 pub data Stretch { key start: Beat }
+pub Stretch is Json
 
 pub fn Stretch.last(self) -> Size { @start + stretch_size - 1 }
 

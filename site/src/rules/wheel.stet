@@ -1,8 +1,10 @@
 // A wheel, the strength of a beat, and the beats on which several wheels strike together.
+import json { Json }
 import ./lemmas { hits, meet_after, realigns }
 
 // Beats are counted from 1. A wheel strikes on beat `first`, and again after each `lap` beats.
 pub data Wheel { lap: Int, first: Int } where 1 <= first <= lap
+pub Wheel is Json
 
 // The wheel with this lap that strikes on `beat`.
 pub fn Wheel.through(beat: Size, lap: Int) -> Wheel {

@@ -1,0 +1,48 @@
+import test_tabs { css, open_tab }
+import ../helpers { SilentSpeaker, build, call_midnight, listen, open_chapel, text_of }
+import ../sound/speaker { Speaker }
+
+with test_tabs, Speaker = SilentSpeaker {}
+
+test "coming back finds the tower, the notebook, the bench and the calls as they were left" {
+  tab = open_chapel()
+  call_midnight(tab, 89)
+  listen(tab, 85)
+  build(tab, 2, 9, 1)
+  tab.click("Latch wheel 2")
+  tab.click("Crank +9")
+  tab.visit("/")
+  expect text_of(tab, "h2, .candles, .stretch h4, .position, .forward, .calls")
+    == "Chapel No. 1 | 3 candles left | Beats 85–96 | Bench at beat 10 | Crank +9 | 2 calls left"
+}
+
+test "two tabs on one tower share its candles, and a tab on another keeps its own" {
+  gatehouse = open_tab("/")
+  first = open_chapel()
+  second = open_chapel()
+  first.click("Listen")
+  gatehouse.click("Listen")
+  listen(second, 50)
+  expect text_of(first, ".candles, .stretch h4") == "2 candles left | Beats 1–12 | Beats 50–61"
+  expect text_of(gatehouse, "h2, .candles") == "Gatehouse No. 1 | 3 candles left"
+}
+
+test "the game can be played when nothing can be saved" {
+  tab = open_chapel()
+  tab.set_storage_full(true)
+  for start in [1, 13] { listen(tab, start) }
+  call_midnight(tab, 173)
+  expect text_of(tab, ".candles") == "2 candles left" and tab.count(css(".earned")) == 3
+}
+
+test "a damaged address or save starts afresh" {
+  tab = open_tab("/?tower=chapel-0")
+  expect text_of(tab, "h2") == "Gatehouse No. 1"
+  build(tab, 1, 9, 1)
+  tab.click("Latch wheel 1")
+  text = tab.stored(:local, "chime-tower-journal") else panic("nothing was saved")
+  (good, bad) = each((`"lap":9`, `"lap":0`), (`"beat":1`, `"beat":2`), ("gatehouse", "abbey"))
+  tab.store(:local, "chime-tower-journal", text.replace(good, bad))
+  tab.reload()
+  expect tab.is_visible("Add wheel 1")
+}
