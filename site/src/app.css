@@ -6,6 +6,12 @@ main {
   padding: 14px 20px 32px;
 }
 
+.bar, .tools {
+  display: flex;
+  align-items: center;
+  gap: 2px;
+}
+
 .desk {
   display: grid;
   grid-template: auto 1fr / minmax(0, 1fr) 372px;

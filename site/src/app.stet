@@ -7,32 +7,55 @@ import ./state/playback
 import ./state/session
 import ./views/answer { Answer }
 import ./views/ending { Ending }
+import ./views/heading { Heading, Levels }
 import ./views/listening { Listening }
 import ./views/workbench { Workbench }
 
 with Speaker = BrowserSpeaker {}
 
+// A sound or a half-built wheel doesn't follow the player to another tower.
+task leave_tower {
+  restart on session.puzzle
+
+  playback.stop()
+  calipers.put_down()
+}
+
 view Page() {
   <div class="page dark" on.keydown.escape={calipers.put_down()}>
     <h1>"Midnight in the Chime Tower"</h1>
     <main>
-      <button
-        class="ghost icon"
-        aria-label="Mute"
-        aria-pressed={playback.is_muted}
-        on.click={playback.toggle_mute()}
-      >
-        <Icon name={if playback.is_muted { icons.volume_x } else { icons.volume_2 }}/>
-      </button>
-      <h2>"{session.puzzle.level.title} No. {session.puzzle.number}"</h2>
-      if session.game.is_over() { <Ending/> }
-      <div class="desk">
-        <Listening/>
-        <div class="side"><Workbench/></div>
-        if not session.game.is_over() { <Answer/> }
-      </div>
+      <header class="bar">
+        <Levels/>
+        <Tools/>
+      </header>
+      <Heading/>
+      <Desk key={session.puzzle.code()}/>
     </main>
     <dialog.ConfirmDialog/>
     <tooltips.Tooltips/>
+  </div>
+}
+
+view Desk() {
+  if session.game.is_over() { <Ending/> }
+  <div class="desk">
+    <Listening/>
+    <div class="side"><Workbench/></div>
+    if not session.game.is_over() { <Answer/> }
+  </div>
+}
+
+view Tools() {
+  <div class="tools">
+    <button
+      class="ghost icon"
+      aria-label="Mute"
+      data-tip="Mute"
+      aria-pressed={playback.is_muted}
+      on.click={playback.toggle_mute()}
+    >
+      <Icon name={if playback.is_muted { icons.volume_x } else { icons.volume_2 }}/>
+    </button>
   </div>
 }

@@ -3,7 +3,8 @@
 import json { Json }
 import ./bench { Bench }
 import ./game { Game, calls_allowed }
-import ./puzzle { Puzzle }
+import ./level { Level }
+import ./puzzle { Puzzle, PuzzleNumber }
 import ./stretch { Beat, Stretch }
 import ./tower { Tower }
 
@@ -42,6 +43,8 @@ pub fn Visit.resume(self, tower: Tower) -> Game {
   Game.restored(@puzzle.level, tower, @stretches, @calls, @gave_up)
 }
 
+fn Visit.is_over(self) -> Bool { @stars > 0 or @gave_up or @calls.size == calls_allowed }
+
 // The latest visit is last.
 pub data Journal { visits: List<Visit> = [] }
 
@@ -59,4 +62,18 @@ pub fn Journal.write(edit self, visit: Visit) {
 
 pub fn Journal.latest_puzzle(self) -> Puzzle {
   @visits.last()?.puzzle else Puzzle { level: :gatehouse, number: 1 }
+}
+
+// The tower that the player was last in at this level or, if that's over, the next that isn't.
+pub fn Journal.next_in(self, level: Level) -> Puzzle {
+  var number = @visits.last_where(visit => visit.puzzle.level == level)?.puzzle.number else 1
+  while @visit_to(Puzzle { level, number }).is_over() {
+    number = PuzzleNumber.of(number + 1) else 1
+  }
+
+  Puzzle { level, number }
+}
+
+pub fn Journal.stars_in(self, level: Level) -> Int {
+  @visits.filter(visit => visit.puzzle.level == level).sum(visit => Int(visit.stars))
 }

@@ -1,6 +1,7 @@
 // What's shown once a game is over: midnight, the stars, and the wheels that were hidden.
 import icons { Icon }
 import ../rules/game { Star }
+import ../rules/level { Level }
 import ../state/playback
 import ../state/session
 import ./gear { Gear }
@@ -28,6 +29,7 @@ pub view Ending() {
       </ul>
       <div class="row">
         <button on.click={playback.play_finale()}><Icon name={icons.play}/>"Hear midnight"</button>
+        <Onward/>
       </div>
     </div>
     <ul class="revealed" aria-label="The tower's wheels">
@@ -40,6 +42,18 @@ pub view Ending() {
       }
     </ul>
   </section>
+}
+
+view Onward() {
+  level = session.puzzle.level
+
+  <a class="button" href="?tower={session.journal.next_in(level).code()}">"Another {level.name}"</a>
+  if session.game.is_won() and Level.all.get(Int(level) + 1) is some(harder) {
+    <a class="button primary" href="?tower={session.journal.next_in(harder).code()}">
+      "On to the {harder.name}"
+      <Icon name={icons.arrow_right}/>
+    </a>
+  }
 }
 
 view StarLine(star: Star) {

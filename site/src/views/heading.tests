@@ -1,0 +1,54 @@
+import test_tabs { css, open_tab }
+import ../helpers { SilentSpeaker, call_midnight, cell, listen, open_chapel, sounded, text_of }
+import ../sound/speaker { Speaker }
+
+with test_tabs, Speaker = SilentSpeaker {}
+
+fn level_link(title: Str) -> Text { css("nav a", showing: title) }
+
+test "each level says what's hidden in it" {
+  tab = open_tab("/")
+  tab.click(level_link("Abbey"))
+  expect tab.address() == "/?tower=abbey-1"
+  expect text_of(tab, ".brief b, .candles")
+    == "5 hidden wheels | from 3 to 24 beats | 6 candles left"
+}
+
+test "a win leads on to another tower, and each level adds up its stars" {
+  tab = open_tab("/")
+  call_midnight(tab, 64)
+  tab.click("Another gatehouse")
+  for beat in [65, 66] { call_midnight(tab, beat) }
+  tab.click("On to the chapel")
+  for beat in [100, 101, 102] { call_midnight(tab, beat) }
+  expect tab.texts(css("nav a"))[..2] == ["Gatehouse 2 wheels ★ 5", "Chapel 3 wheels"]
+  tab.click("Another chapel")
+  expect text_of(tab, "h2") == "Chapel No. 2"
+  tab.click(level_link("Gatehouse"))
+  tab.click("Previous gatehouse")
+  expect text_of(tab, "h2, .ending h3") == "Gatehouse No. 2 | Midnight, on beat 66!"
+}
+
+test "leaving a tower stops its sound and drops what was half done, but keeps the game" {
+  tab = open_chapel()
+  listen(tab, 1)
+  tab.click(cell(5))
+  tab.type("Midnight is beat", "99")
+  tab.click("Listen")
+  tab.click("Next chapel")
+  expect sounded(:bell).sum() == 0 and tab.count(css(".stretch")) == 0
+  expect tab.value("From beat") == "1" and tab.value("Midnight is beat") == ""
+  tab.back()
+  expect tab.count(css(".stretch")) == 2 and tab.value("From beat") == "25"
+  expect tab.count(css(".sounding, .beat[aria-pressed=true]")) == 0
+}
+
+test "going back while asked about giving up doesn't give up the other tower" {
+  tab = open_chapel()
+  tab.click("Next chapel")
+  tab.click("Give up")
+  expect tab.is_visible("Show the wheels")
+  tab.back()
+  expect not tab.is_visible("Show the wheels")
+  expect text_of(tab, "h2, .calls") == "Chapel No. 1 | 3 calls left"
+}
