@@ -13,6 +13,9 @@
   --accent: #28315a;
   --sidebar: #161d38;
   --muted: #1b2344;
+  --secondary: #2c365f;
+  --secondary-foreground: #ece8dc;
+  --input: #737ea9;
   --destructive: #ff8f86;
   --primary-text: #f2c265;
   --well: #0f152d;

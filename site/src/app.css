@@ -1,4 +1,12 @@
+.page {
+  display: grid;
+  grid-template-columns: clamp(250px, 22vw, 420px) minmax(0, 1fr);
+}
+
 main {
+  width: 100%;
+  max-width: 1200px;
+  margin-inline: auto;
   display: grid;
   grid-template-columns: minmax(0, 1fr);
   align-content: start;
@@ -23,6 +31,10 @@ main {
   position: sticky;
   top: 14px;
   grid-row: span 2;
+}
+
+@media (width < 1160px) {
+  .page { display: block; }
 }
 
 @media (width < 860px) {

@@ -9,6 +9,7 @@ import ./views/answer { Answer }
 import ./views/ending { Ending }
 import ./views/heading { Heading, Levels }
 import ./views/listening { Listening }
+import ./views/scene { Scene }
 import ./views/workbench { Workbench }
 
 with Speaker = BrowserSpeaker {}
@@ -23,7 +24,7 @@ task leave_tower {
 
 view Page() {
   <div class="page dark" on.keydown.escape={calipers.put_down()}>
-    <h1>"Midnight in the Chime Tower"</h1>
+    <Scene/>
     <main>
       <header class="bar">
         <Levels/>

@@ -21,7 +21,7 @@
   text-anchor: middle;
 }
 
-.striking .hammer, .striking .peg { fill: var(--brass); }
+.striking .hammer { fill: var(--brass); }
 
 .striking .teeth {
   opacity: 1;
