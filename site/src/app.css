@@ -14,10 +14,16 @@ main {
   padding: 14px 20px 32px;
 }
 
-.bar, .tools {
+.top {
+  position: relative;
+  display: grid;
+  gap: 14px;
+}
+
+.tools {
+  position: absolute;
+  inset: 6px 0 auto auto;
   display: flex;
-  align-items: center;
-  gap: 2px;
 }
 
 .desk {
@@ -35,6 +41,11 @@ main {
 
 @media (width < 1160px) {
   .page { display: block; }
+
+  /* The tools move up into the banner. */
+  .top { position: static; }
+  .tools { inset: 88px auto auto 10px; z-index: 1; }
+  .tools button { color: var(--foreground); }
 }
 
 @media (width < 860px) {

@@ -1,13 +1,16 @@
 import icons { Icon }
 import widgets/dialog
+import widgets/toasts
 import widgets/tooltips
 import ./sound/speaker { BrowserSpeaker, Speaker }
 import ./state/calipers
+import ./state/commands
 import ./state/playback
 import ./state/session
 import ./views/answer { Answer }
 import ./views/ending { Ending }
 import ./views/heading { Heading, Levels }
+import ./views/help { Help }
 import ./views/listening { Listening }
 import ./views/scene { Scene }
 import ./views/workbench { Workbench }
@@ -23,16 +26,18 @@ task leave_tower {
 }
 
 view Page() {
-  <div class="page dark" on.keydown.escape={calipers.put_down()}>
+  <div class="page dark" on.keydown={commands.press(event)}>
     <Scene/>
     <main>
-      <header class="bar">
+      <header class="top">
         <Levels/>
         <Tools/>
+        <Heading/>
       </header>
-      <Heading/>
       <Desk key={session.puzzle.code()}/>
     </main>
+    if commands.is_help_open { <Help/> }
+    <toasts.ToastList/>
     <dialog.ConfirmDialog/>
     <tooltips.Tooltips/>
   </div>
@@ -49,6 +54,22 @@ view Desk() {
 
 view Tools() {
   <div class="tools">
+    <button
+      class="ghost icon"
+      aria-label="How to play"
+      data-tip="How to play"
+      on.click={commands.run(:help)}
+    >
+      <Icon name={icons.circle_help}/>
+    </button>
+    <button
+      class="ghost icon"
+      aria-label="Copy a link"
+      data-tip="Copy a link to this tower"
+      on.click={commands.copy_link()}
+    >
+      <Icon name={icons.link}/>
+    </button>
     <button
       class="ghost icon"
       aria-label="Mute"

@@ -51,6 +51,12 @@ pub fn Bench.toggle_latch(edit self, axle: Size) {
   @axles[axle] = Rival { ..rival, is_latched: not rival.is_latched and rival.wheel.strikes(@beat) }
 }
 
+pub fn Bench.latch_all_striking(edit self) {
+  for axle in 0..@axles.size {
+    if @axles[axle]?.is_latched == false { @toggle_latch(axle) }
+  }
+}
+
 fn Bench.latched_wheels(self) -> List<Wheel> {
   claim every beat: Size { all_strike(result, beat) == latches_hold(@axles, beat) }
 

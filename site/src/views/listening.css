@@ -1,11 +1,15 @@
-.candles {
+.candlestick {
   display: flex;
   align-items: end;
   gap: 6px;
   height: 32px;
-  line-height: 1;
+  line-height: 1.2;
+  text-align: right;
   white-space: nowrap;
 }
+
+.candles { color: var(--foreground); }
+.par { font-size: 0.72rem; }
 
 .candle {
   position: relative;

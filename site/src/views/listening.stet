@@ -24,10 +24,13 @@ pub view Listening() {
 view Candles() {
   live left = session.game.candles_left()
 
-  <p class="candles hint">
-    "{@left.with_noun("candle", "candles")} left"
+  <div class="candlestick hint">
+    <div>
+      <p class="candles">"{@left.with_noun("candle", "candles")} left"</p>
+      <p class="par">"Par is {session.game.level.par} burned"</p>
+    </div>
     for i in 0..session.game.level.candles { <span class="candle" class.lit={i < @left}></span> }
-  </p>
+  </div>
 }
 
 view JumpForm() {

@@ -1,10 +1,3 @@
-.blank {
-  padding: 44px 24px;
-  border: 1px dashed var(--border);
-  border-radius: 10px;
-  text-align: center;
-}
-
 .stretch header {
   display: flex;
   flex-wrap: wrap;

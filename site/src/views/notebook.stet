@@ -6,10 +6,11 @@ import ../state/calipers
 import ../state/playback { Piece }
 import ../state/session
 import ./beats { Beats }
+import ./example { Example }
 
 pub view Notebook() {
   if session.game.stretches.is_empty() {
-    <p class="blank hint">"What you hear is written down here, with a bell for each strike."</p>
+    <Example/>
   } else {
     <p class="calipers hint" class.open={calipers.anchor is not none} aria-live="polite">
       <Icon name={icons.drafting_compass}/>{calipers_hint()}

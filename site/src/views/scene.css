@@ -52,12 +52,12 @@ h1 small {
   .scene {
     position: relative;
     display: flex;
-    align-items: center;
+    align-items: start;
     height: 132px;
   }
 
   h1 {
-    padding: 0 20px;
+    padding: 16px 20px 0;
     font-size: 2.4rem;
     text-align: left;
   }

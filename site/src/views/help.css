@@ -1,0 +1,17 @@
+.help {
+  width: 38rem;
+  max-width: calc(100vw - 20px);
+}
+
+h2 {
+  outline: none;
+  font: 600 1.5rem var(--font-heading);
+}
+
+ol {
+  display: grid;
+  gap: 6px;
+  padding-left: 1.3em;
+}
+
+b, li::marker { color: var(--brass); }

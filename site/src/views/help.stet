@@ -1,0 +1,44 @@
+import widgets/dialog
+import widgets/shortcuts
+import ../rules/game { calls_allowed }
+import ../rules/tower { quiet_beats }
+import ../state/commands
+import ./example { Example }
+
+pub view Help() {
+  <dialog.Dialog class="help" aria-labelledby="help-title" on.close={commands.close_help()}>
+    <h2 id="help-title" tabindex="-1" autofocus>"How to play"</h2>
+    <Example/>
+    <ol>
+      <li>
+        <b>"Listen. "</b>
+        "Jump to any beat, and hear a dozen from there. A new stretch burns a candle, and whatever "
+        "you've already heard is free to replay."
+      </li>
+      <li>
+        <b>"Build. "</b>
+        "Pick two beats to make a wheel that goes round once between them. Its number replaces each "
+        "bell that it explains, and a dashed mark is a strike that the tower didn't make. "
+        "Play Both to hear the tower in your left ear and your bench in your right."
+      </li>
+      <li>
+        <b>"Crank. "</b>
+        "Latch each wheel as it strikes, and the crank takes longer and longer strides. "
+        "Or work it out on paper."
+      </li>
+      <li>
+        <b>"Call midnight. "</b>
+        "It always comes, and never before beat {quiet_beats + 1}. You have {calls_allowed} calls. "
+        "There's a star for finding it, one for doing so on the first call, and one for burning no "
+        "more candles than par."
+      </li>
+    </ol>
+    <details>
+      <summary>"Keyboard"</summary>
+      <shortcuts.Sheet commands={commands.all}/>
+    </details>
+    <footer>
+      <button class="primary" on.click={commands.close_help()}>"To the tower"</button>
+    </footer>
+  </dialog.Dialog>
+}
