@@ -28,6 +28,8 @@ pub fn Bench.new(axle_count: Size) -> Bench { Bench { axles: List.filled(axle_co
 
 pub fn Bench.wheels(self) -> List<Wheel> { @axles.filter_map(axle => axle?.wheel) }
 
+pub fn Bench.wheel_on(self, axle: Size) -> Wheel? { (try @axles.get(axle))?.wheel }
+
 pub fn Bench.free_axle(self) -> Size? { @axles.find_where(axle => axle is none) }
 
 pub fn Bench.is_fully_latched(self) -> Bool { @axles.all(axle => axle?.is_latched else false) }

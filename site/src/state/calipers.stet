@@ -6,6 +6,10 @@ import ./session
 pub var anchor: Size? = none
 var aim: Size? = none
 
+// The wheel that was just built can be taken off again, unless it's since been changed.
+var last_built: (Size, Wheel)? = none
+pub live can_undo = @last_built is some((axle, wheel)) and session.bench.wheel_on(axle) == wheel
+
 pub live span: Int? = match (@anchor, @aim) {
   (some(from), some(to)) if from != to => (to - from).abs()
   else => none
@@ -20,15 +24,26 @@ pub live draft: Wheel? = match (@anchor, @span) {
 pub fn aim_at(beat: Size?) { @aim = beat }
 
 pub fn pick(beat: Size) {
+  axle = session.bench.free_axle() else return put_down()
   @aim = beat
   if @anchor is none {
     @anchor = beat
   } else if @anchor == beat {
     put_down()
-  } else if @draft is some(wheel) and session.bench.free_axle() is some(axle) {
+  } else if @draft is some(wheel) {
     session.mount(axle, wheel)
-    put_down()
+    @anchor = none
+    @last_built = (axle, wheel)
   }
 }
 
-pub fn put_down() { @anchor = none }
+pub fn undo() {
+  (axle, _) = @last_built else return
+  session.change_bench(bench => bench.clear(axle))
+  put_down()
+}
+
+pub fn put_down() {
+  @anchor = none
+  @last_built = none
+}

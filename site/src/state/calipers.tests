@@ -57,3 +57,13 @@ test "a wheel can be built from the keyboard" {
   for key in ["end", "left", "enter", "left", "left", "left", "enter"] { tab.press(key) }
   expect tab.value("Lap of wheel 1") == "3" and tab.value("First strike of wheel 1") == "2"
 }
+
+test "Undo takes off the wheel that was just built, unless it's been changed" {
+  tab = after_two_stretches()
+  for beat in [5, 11, 5, 8] { tab.click(cell(beat)) }
+  tab.click("Undo")
+  expect text_of(tab, ".axles .lap") == "6" and not tab.is_visible("Undo")
+  for beat in [5, 8] { tab.click(cell(beat)) }
+  tab.click("Lap of wheel 2, one more")
+  expect not tab.is_visible("Undo")
+}

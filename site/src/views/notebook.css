@@ -33,13 +33,14 @@
 }
 
 /* The words change as the pointer moves, and mustn't push the beats out from under it. */
-.calipers {
+.calipers-line {
   display: flex;
   align-items: center;
   gap: 8px;
   height: 2.4em;
-  margin-block: -4px -10px;
+  margin-block: -4px -8px;
   line-height: 1.2;
 }
 
-.calipers.open { color: var(--foreground); }
+.calipers { flex: 1; }
+.calipers-line.open { color: var(--foreground); }

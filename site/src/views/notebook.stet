@@ -9,16 +9,20 @@ import ./beats { Beats }
 import ./example { Example }
 
 pub view Notebook() {
-  if session.game.stretches.is_empty() {
-    <Example/>
-  } else {
-    <p class="calipers hint" class.open={calipers.anchor is not none} aria-live="polite">
-      <Icon name={icons.drafting_compass}/>{calipers_hint()}
-    </p>
-  }
+  if session.game.stretches.is_empty() { <Example/> } else { <CalipersLine/> }
   for stretch in session.game.stretches.sorted_by(stretch => stretch.start) {
     <StretchRow stretch={stretch}/>
   }
+}
+
+view CalipersLine() {
+  <div class="calipers-line hint" class.open={calipers.anchor is not none}>
+    <Icon name={icons.drafting_compass}/>
+    <p class="calipers" aria-live="polite">{calipers_hint()}</p>
+    if calipers.can_undo {
+      <button class="small" on.click={calipers.undo()}><Icon name={icons.undo_2}/>"Undo"</button>
+    }
+  </div>
 }
 
 fn calipers_hint() -> Text {
