@@ -1,6 +1,8 @@
 // The crank, which turns the rival wheels to find where they strike together.
 import icons { Icon }
 import ../rules/bench { Bench }
+import ../rules/marks { tally }
+import ../rules/tower { Clue }
 import ../rules/wheel { unison }
 import ../state/moves
 import ../state/session
@@ -35,12 +37,17 @@ pub view Crank() {
       <Icon name={icons.chevron_right}/>
     </button>
   </div>
-  <p class="crank-hint hint">{advice(session.bench)}</p>
+  <p class="crank-hint hint">{advice(session.bench, session.game.clues())}</p>
 }
 
-fn advice(bench: Bench) -> Text {
+// This warns of a wrong bench first, since cranking one leads to a wasted call.
+fn advice(bench: Bench, clues: [Clue]) -> Text {
   if unison(bench.wheels()) is none {
     "These wheels never all strike together, so they can't be the tower's."
+  } else if not tally(bench, clues).is_match() {
+    "These wheels don't match what you've heard yet. Once they do, crank them to find midnight."
+  } else if bench.free_axle() is not none {
+    "The tower has more wheels than this. Listen further to catch the rest."
   } else if bench.stride() == 1 {
     "Crank until a wheel strikes, and latch it. The crank will then stop only on its strikes."
   } else if not bench.is_fully_latched() {

@@ -1,5 +1,5 @@
 import test_tabs { BrowserTab }
-import ../helpers { SilentSpeaker, build, open_chapel, sounded, text_of }
+import ../helpers { SilentSpeaker, build, listen, open_chapel, sounded, text_of }
 import ../sound/speaker { Speaker }
 
 with test_tabs, Speaker = SilentSpeaker {}
@@ -39,8 +39,9 @@ test "changing or removing a latched wheel frees the crank, and so does rewindin
   crank_to_midnight(tab)
   tab.click("Lap of wheel 3, one less")
   expect text_of(tab, ".forward") == "Crank +66"
+  expect text_of(tab, ".crank-hint").contains("every 66 beats")
   tab.click("Remove wheel 1")
-  expect text_of(tab, ".crank-hint").contains("every 11 beats")
+  expect text_of(tab, ".forward") == "Crank +11"
   tab.click("Rewind")
   expect text_of(tab, ".position, .forward") == "Bench at beat 1 | Crank +1"
 }
@@ -50,4 +51,15 @@ test "wheels that can never meet are pointed out" {
   build(tab, 1, 4, 1)
   build(tab, 2, 6, 2)
   expect text_of(tab, ".crank-hint").contains("never all strike together")
+}
+
+test "the crank warns of a bench that doesn't match the tower, or is short of a wheel" {
+  tab = open_chapel()
+  listen(tab, 76)
+  build(tab, 1, 6, 5)
+  expect text_of(tab, ".crank-hint").contains("don't match what you've heard")
+  build(tab, 2, 11, 8)
+  expect text_of(tab, ".crank-hint").contains("has more wheels than this")
+  build(tab, 3, 14, 5)
+  expect text_of(tab, ".crank-hint").contains("Crank until a wheel strikes")
 }
