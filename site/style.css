@@ -2,6 +2,7 @@
 
 @palette { color: #f2c265 }
 
+/* It is always night here, whatever the device prefers. */
 :root {
   color-scheme: dark;
   --background: #0d1226;
@@ -15,16 +16,18 @@
   --muted: #1b2344;
   --secondary: #2c365f;
   --secondary-foreground: #ece8dc;
-  --input: #737ea9;
+  --input: #7c87b2;
+  --selected: #2c365f;
+  --success: #8fe0b0;
+  --warning: #f2c265;
   --destructive: #ff8f86;
   --primary-text: #f2c265;
   --well: #0f152d;
   --brass: #f2c265;
   --ink: #17122b;
-  --right: #8fe0b0;
-  --wrong: #ff8f86;
   --font-heading: "Iowan Old Style", "Palatino Linotype", Palatino, Georgia, "Liberation Serif", serif;
   --radius: 10px;
+  --font-size: 0.9375rem;
 }
 
 body {

@@ -12,6 +12,10 @@ input { width: 8.5rem; }
   display: flex;
   align-items: center;
   gap: 8px;
-  color: var(--wrong);
+  color: var(--destructive);
   font-size: 0.9rem;
+}
+
+@media (width < 560px) {
+  form button { flex: 1 0 auto; }
 }

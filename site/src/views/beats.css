@@ -57,7 +57,7 @@
 .explained { background: var(--wheel); }
 
 .extra {
-  border: 1.5px dashed var(--wrong);
+  border: 1.5px dashed var(--destructive);
   background: #ff5a4d26;
   color: var(--wheel);
 }
@@ -68,7 +68,7 @@
 }
 
 .beat:hover { background: var(--accent); }
-.beat.fits { background: #8fe0b033; box-shadow: inset 0 -3px var(--right); }
+.beat.fits { background: #8fe0b033; box-shadow: inset 0 -3px var(--success); }
 .beat.clashes { background: repeating-linear-gradient(135deg, #ff5a4d44 0 4px, transparent 4px 8px); }
 .beat[aria-pressed="true"] { box-shadow: inset 0 0 0 2px var(--foreground); }
 .beat.sounding { background: #f2c26530; }

@@ -5,6 +5,11 @@
   border-radius: 10px;
 }
 
+.title {
+  margin-bottom: 6px;
+  font: italic 1.05rem var(--font-heading);
+}
+
 .line {
   display: grid;
   grid-template-columns: 3.8rem repeat(12, minmax(0, 1fr));
@@ -12,7 +17,7 @@
   padding-block: 5px;
 }
 
-small { color: var(--muted-foreground); }
+small { color: var(--muted-foreground); font-size: 0.78rem; }
 .line > small { justify-self: start; }
 
 .dot {

@@ -7,6 +7,7 @@ const wheels = [Wheel { lap: 3, first: 2 }, Wheel { lap: 4, first: 4 }]
 
 pub view Example() {
   <figure class="example">
+    <p class="title">"An example, not this tower"</p>
     <div class="lines" aria-hidden="true">
       for axle, wheel in wheels key axle {
         <div class="line axle-{axle}">
@@ -27,7 +28,7 @@ pub view Example() {
       </div>
     </div>
     <figcaption class="hint">
-      "For example, these two wheels first strike together on beat 8, which sounds louder. "
+      "These two wheels first strike together on beat 8, which sounds louder. "
       "In the tower you hear only the bottom line, and midnight is much further off."
     </figcaption>
   </figure>

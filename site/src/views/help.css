@@ -4,6 +4,7 @@
 }
 
 h2 {
+  margin-bottom: 12px;
   outline: none;
   font: 600 1.5rem var(--font-heading);
 }
@@ -11,6 +12,7 @@ h2 {
 ol {
   display: grid;
   gap: 6px;
+  margin-block: 14px 6px;
   padding-left: 1.3em;
 }
 

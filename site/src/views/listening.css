@@ -55,7 +55,7 @@
   gap: 6px 10px;
 }
 
-.jump input { width: 8.5rem; }
+.jump input { width: min(8.5rem, 28vw); }
 
 .suspects {
   display: flex;
@@ -63,4 +63,4 @@
   gap: 8px;
 }
 
-.settled { color: var(--right); }
+.settled { color: var(--success); }

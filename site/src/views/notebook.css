@@ -19,8 +19,8 @@
   font-size: 0.78rem;
 }
 
-.matched { color: var(--right); }
-.too-many { color: var(--wrong); }
+.matched { color: var(--success); }
+.too-many { color: var(--destructive); }
 
 .players {
   display: flex;
@@ -44,3 +44,15 @@
 
 .calipers { flex: 1; }
 .calipers-line.open { color: var(--foreground); }
+
+@media (width < 560px) {
+  .stretch header {
+    display: grid;
+    grid-template-columns: minmax(0, 1fr) auto;
+    gap: 0;
+  }
+
+  .players { grid-area: 1 / 2 / 3; }
+  .players button { padding-inline: 4px; font-size: 0.8rem; }
+  .agreement { flex-wrap: wrap; row-gap: 0; }
+}

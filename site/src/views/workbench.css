@@ -98,6 +98,6 @@
 }
 
 .twins {
-  color: var(--wrong);
+  color: var(--destructive);
   font-size: 0.85rem;
 }

@@ -24,7 +24,11 @@ pub view Workbench() {
     if not have_different_laps(session.bench.wheels()) {
       <p class="twins">"Two of these have the same lap. The tower's never do."</p>
     }
-    if not session.bench.wheels().is_empty() { <Crank/> }
+    if session.bench.wheels().is_empty() {
+      <p class="hint">"This is your bench. Build wheels that sound just like the tower's, and then crank them on to midnight."</p>
+    } else {
+      <Crank/>
+    }
   </section>
 }
 
