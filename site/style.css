@@ -2,26 +2,20 @@
 
 @palette { color: #f2c265 }
 
-/* It is always night here, whatever the device prefers. */
+/* It is always night here, whatever the device prefers, so only the dark colors are seen. */
 :root {
   color-scheme: dark;
-  --background: #0d1226;
-  --card: #161d38;
-  --popover: #1b2344;
-  --border: #2c365f;
-  --foreground: #ece8dc;
-  --muted-foreground: #a6aecb;
-  --accent: #28315a;
-  --sidebar: #161d38;
-  --muted: #1b2344;
-  --secondary: #2c365f;
-  --secondary-foreground: #ece8dc;
-  --input: #7c87b2;
-  --selected: #2c365f;
-  --success: #8fe0b0;
-  --warning: #f2c265;
-  --destructive: #ff8f86;
-  --primary-text: #f2c265;
+  --background: light-dark(white, #0d1226);
+  --card: light-dark(white, #161d38);
+  --popover: light-dark(white, #1b2344);
+  --muted: light-dark(white, #1b2344);
+  --accent: light-dark(white, #242c52);
+  --secondary: light-dark(white, #262e56);
+  --selected: light-dark(white, #262e56);
+  --border: light-dark(silver, #2c365f);
+  --input: light-dark(black, #8590ba);
+  --foreground: light-dark(black, #ece8dc);
+  --muted-foreground: light-dark(black, #a6aecb);
   --well: #0f152d;
   --brass: #f2c265;
   --ink: #17122b;
