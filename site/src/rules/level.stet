@@ -4,7 +4,7 @@ import json { Json }
 // to single out the wheels.
 pub table Level | title: Str | wheel_count: Size | shortest_lap: Int | longest_lap: Int | par: Size
     | candles: Size {
-  gatehouse | "Gatehouse" | 2 | 5 | 13 | 2 | 4
+  gatehouse | "Gatehouse" | 2 | 5 | 17 | 2 | 4
   chapel    | "Chapel"    | 3 | 3 | 14 | 2 | 4
   guildhall | "Guildhall" | 4 | 3 | 18 | 3 | 5
   abbey     | "Abbey"     | 5 | 3 | 24 | 4 | 6

@@ -25,7 +25,9 @@ pub fn Puzzle.deal(self) -> Tower {
   var rng = random.stream(@number, Int(@level))
   loop {
     tower = Tower.of(random_wheels(@level, edit rng)) else continue
-    if is_lively(@level, tower) and is_fair(@level, tower) { return tower }
+    if is_lively(@level, tower) and is_gentle_enough(@level, tower) and is_fair(@level, tower) {
+      return tower
+    }
   }
 }
 
@@ -44,11 +46,18 @@ fn is_lively(level: Level, tower: Tower) -> Bool {
 }
 
 table earliest_midnight(level: Level) -> Int {
-  :gatehouse => 61
+  :gatehouse => 70
   :chapel    => 120
   :guildhall => 600
   :abbey     => 6_000
   :cathedral => 120_000
+}
+
+// A beginner should hear each wheel twice within par. Later, a lap may have to be found by
+// elimination.
+fn is_gentle_enough(level: Level, tower: Tower) -> Bool {
+  level != :gatehouse
+    or tower.wheels.all(wheel => wheel.first + wheel.lap <= level.par * stretch_size)
 }
 
 // A tower is fair if someone who listens from the start can rule out every other within par.

@@ -17,7 +17,7 @@ test "a dealt tower has the wheels that its level promises" {
 
 test "a puzzle always deals the same tower, since saves and links depend on it" {
   midnights = Level.all.map(level => Int(Puzzle { level, number: 1 }.deal().midnight))
-  expect midnights == [64, 173, 911, 47_370, 1_924_502]
+  expect midnights == [74, 173, 911, 47_370, 1_924_502]
 }
 
 test "listening from the start singles out a dealt tower within par" {
@@ -26,4 +26,9 @@ test "listening from the start singles out a dealt tower within par" {
   stretches = [1, 13, 25, 37, 49].map(start => Stretch { start })
   clues = stretches[..level.par].flat_map(stretch => tower.hear(stretch))
   expect count_suspects(level, clues, 100) == 1
+}
+
+test "each of a gatehouse's wheels is heard twice in the first two stretches" {
+  tower = Puzzle { level: :gatehouse, number: each(1..=20) }.deal()
+  expect tower.wheels.all(wheel => wheel.first + wheel.lap <= 24)
 }

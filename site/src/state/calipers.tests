@@ -47,8 +47,10 @@ test "Escape, or the same beat again, drops the pick" {
 test "a full bench is left as it is" {
   tab = after_two_stretches()
   for beat in [5, 11, 5, 19, 8, 19, 8, 11] { tab.click(cell(beat)) }
-  expect text_of(tab, ".calipers") == "The bench is full. Remove a wheel to try another."
   expect text_of(tab, ".agreement") == "Matched | Matched"
+  expect text_of(tab, ".calipers").starts_with("Your wheels explain every bell.")
+  tab.click("Lap of wheel 1, one more")
+  expect text_of(tab, ".calipers") == "The bench is full. Remove a wheel to try another."
 }
 
 test "a wheel can be built from the keyboard" {

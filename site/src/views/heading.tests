@@ -16,9 +16,9 @@ test "each level says what's hidden in it" {
 
 test "a win leads on to another tower, and each level adds up its stars" {
   tab = open_tab("/")
-  call_midnight(tab, 64)
+  call_midnight(tab, 74)
   tab.click("Another gatehouse")
-  for beat in [65, 66] { call_midnight(tab, beat) }
+  for beat in [65, 85] { call_midnight(tab, beat) }
   tab.click("On to the chapel")
   for beat in [100, 101, 102] { call_midnight(tab, beat) }
   expect tab.texts(css("nav a"))[..2] == ["Gatehouse 2 wheels ★ 5", "Chapel 3 wheels"]
@@ -26,7 +26,7 @@ test "a win leads on to another tower, and each level adds up its stars" {
   expect text_of(tab, "h2") == "Chapel No. 2"
   tab.click(level_link("Gatehouse"))
   tab.click("Previous gatehouse")
-  expect text_of(tab, "h2, .ending h3") == "Gatehouse No. 2 | Midnight, on beat 66!"
+  expect text_of(tab, "h2, .ending h3") == "Gatehouse No. 2 | Midnight, on beat 85!"
 }
 
 test "leaving a tower stops its sound and drops what was half done, but keeps the game" {

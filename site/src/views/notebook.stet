@@ -28,6 +28,11 @@ view CalipersLine() {
 fn calipers_hint() -> Text {
   level = session.game.level
   if session.bench.free_axle() is none {
+    is_match = tally(session.bench, session.game.clues()).is_match()
+    if is_match {
+      return "Your wheels explain every bell. The crank will find their midnight."
+    }
+
     return "The bench is full. Remove a wheel to try another."
   }
 

@@ -25,7 +25,9 @@ pub view Workbench() {
       <p class="twins">"Two of these have the same lap. The tower's never do."</p>
     }
     if session.bench.wheels().is_empty() {
-      <p class="hint">"This is your bench. Build wheels that sound just like the tower's, and then crank them on to midnight."</p>
+      <p class="hint">
+        "This is your bench. Build wheels that sound just like the tower's, and then crank them on to midnight."
+      </p>
     } else {
       <Crank/>
     }
