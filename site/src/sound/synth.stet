@@ -68,15 +68,27 @@ fn partials(instrument: Instrument) -> List<Partial> {
 }
 
 fn strike(instrument: Instrument, pitch: F64) -> List<F64> {
-  waves = partials(instrument)
-  List.filled_by(samples_in(instrument.seconds), i => {
-    time = F64(i) / F64(sample_rate)
-    var sample = 0.0
-    for wave in waves {
-      sample += wave.level * (-time / wave.fade).exp() * (tau * pitch * wave.ratio * time).sin()
-    }
+  var samples = List.filled(samples_in(instrument.seconds), 0.0)
+  for wave in partials(instrument) { add_wave(edit samples, wave, pitch) }
 
-    // Easing in and out keeps the ends from clicking.
-    sample * min(time / 0.002, 1.0) * (1.0 - time / instrument.seconds)
-  })
+  // Easing in and out keeps the ends from clicking.
+  for i in 0..samples.size {
+    time = F64(i) / F64(sample_rate)
+    samples[i] *= min(time / 0.002, 1.0) * (1.0 - time / instrument.seconds)
+  }
+
+  samples
+}
+
+// A fading sine wave is the height of a point that spirals inward. Turning that point a step at a
+// time is much quicker than taking a sine for each sample.
+fn add_wave(edit samples: [F64], wave: Partial, pitch: F64) {
+  angle = tau * pitch * wave.ratio / F64(sample_rate)
+  shrink = (-1.0 / (wave.fade * F64(sample_rate))).exp()
+  (cosine, sine) = (shrink * angle.cos(), shrink * angle.sin())
+  var x = wave.level, y = 0.0
+  for edit sample in samples {
+    sample += y
+    (x, y) = (x * cosine - y * sine, x * sine + y * cosine)
+  }
 }
