@@ -3,7 +3,7 @@
 // The crank is the sieve for the Chinese remainder theorem. Once a wheel is latched, the crank only
 // stops on beats where it strikes, so each latch makes the steps longer.
 import json { Json }
-import ./stretch { Beat, Stretch }
+import ./stretch { Beat, Stretch, last_beat }
 import ./wheel { Wheel, all_strike, strength, unison }
 
 pub const longest_lap = 31
@@ -80,6 +80,10 @@ fn Bench.stops(self) -> Wheel {
 pub fn Bench.stride(self) -> Int { @stops().lap }
 
 pub fn Bench.next_stop(self) -> Beat? {
+  claim if result is none {
+    every later in @beat + 1..=last_beat { not latches_hold(@axles, later) }
+  }
+
   claim if result is some(stop) { stop > @beat and latches_hold(@axles, stop) }
   claim if result is some(stop) {
     every passed in @beat + 1..stop { not latches_hold(@axles, passed) }

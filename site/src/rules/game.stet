@@ -61,6 +61,7 @@ pub fn Game.listen(edit self, stretch: Stretch) -> Hearing {
   claim (result == :fresh) == old (not @is_free(stretch) and @candles_left() > 0 and not @is_over())
   claim if result != :fresh { identical(self, old self) }
   claim if result == :fresh { @stretches == old @stretches + [stretch] }
+  claim identical(self, Game { ..old self, stretches: @stretches })
   claim if result == :fresh { @candles_left() == old @candles_left() - 1 }
 
   if @is_free(stretch) { return :replay }
@@ -78,7 +79,7 @@ pub fn Game.call(edit self, beat: Beat) -> Verdict {
   claim (result == :midnight) == (is_first_full_strike and not old @is_over())
   claim @is_won() == (old @is_won() or result == :midnight)
   claim if result is :ruled_out | :too_late { identical(self, old self) }
-  claim @stretches == old @stretches
+  claim identical(self, Game { ..old self, calls: @calls })
 
   if @is_over() { return :too_late }
   if @rules_out(beat) { return :ruled_out }

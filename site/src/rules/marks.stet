@@ -6,9 +6,16 @@ import ./tower { Clue }
 // alone.
 pub type Mark = explained(axle: Int, lap: Int) | unexplained | extra(axle: Int, lap: Int)
 
+spec fn tower_strikes(marks: [Mark]) -> Int { marks.count(mark => mark is not :extra(_, _)) }
+
 pub fn marks_for(bench: Bench, clue: Clue) -> List<Mark> {
+  // Whatever is on the bench, each of the tower's strikes gets just one mark.
+  claim tower_strikes(result) == max(clue.strength, 0)
+
   var marks = List<Mark>()
   for axle, mounted in bench.axles {
+    invariant tower_strikes(marks) == min(marks.size, max(clue.strength, 0))
+
     wheel = mounted?.wheel else continue
     if not wheel.strikes(clue.beat) { continue }
     marks.push(
@@ -16,7 +23,12 @@ pub fn marks_for(bench: Bench, clue: Clue) -> List<Mark> {
     )
   }
 
-  while marks.size < clue.strength { marks.push(:unexplained) }
+  while marks.size < clue.strength {
+    invariant tower_strikes(marks) == min(marks.size, max(clue.strength, 0))
+
+    marks.push(:unexplained)
+  }
+
   marks
 }
 
