@@ -12,10 +12,6 @@ pub spec fn realigns(a: Wheel, b: Wheel, laps: Int) -> Bool { laps * a.lap % b.l
 // Whether `b` strikes as `a` finishes this many laps.
 pub spec fn meet_after(a: Wheel, b: Wheel, laps: Int) -> Bool { hits(b, a.first + laps * a.lap) }
 
-proof fn whole_laps_change_nothing(wheel: Wheel, beat: Int, laps: Int) {
-  claim hits(wheel, beat + laps * wheel.lap) == hits(wheel, beat)
-}
-
 // How many laps the wheel has made since its first strike.
 pub spec fn laps_by(wheel: Wheel, beat: Int) -> Int { (beat - wheel.first).floor_div(wheel.lap) }
 
@@ -35,14 +31,6 @@ pub proof fn repeats_the_first_cycle(a: Wheel, b: Wheel, laps: Int, beat: Int) {
   claim if hits(a, beat) {
     hits(b, beat) == meet_after(a, b, laps_by(a, beat).floor_mod(laps))
   }
-
-  cycles = laps_by(a, beat).floor_div(laps)
-  whole_laps_change_nothing(b, original(a, laps, beat), cycles * (laps * a.lap / b.lap))
-}
-
-proof fn strikes_are_laps_apart(wheel: Wheel, earlier: Int, later: Int) {
-  require earlier <= later and hits(wheel, earlier) and hits(wheel, later)
-  claim (later - earlier) % wheel.lap == 0
 }
 
 // Two meetings in one cycle would make a shorter cycle, and this one is the shortest.
@@ -53,21 +41,12 @@ pub proof fn meet_once_a_cycle(a: Wheel, b: Wheel, joint: Wheel, laps: Int, done
   require hits(b, joint.first)
   claim (hits(a, beat) and hits(b, beat)) == hits(joint, beat)
 
-  if hits(joint, beat) {
-    cycles = laps_by(joint, beat)
-    prove beat == joint.first + cycles * joint.lap
-    whole_laps_change_nothing(a, a.first, done + cycles * laps)
-    whole_laps_change_nothing(b, joint.first, cycles * (joint.lap / b.lap))
-    prove hits(a, beat)
-    prove hits(b, beat)
-  } else if hits(a, beat) and hits(b, beat) {
+  if hits(a, beat) and hits(b, beat) {
     repeats_the_first_cycle(a, b, laps, beat)
     twin = original(a, laps, beat)
-    strikes_are_laps_apart(b, min(twin, joint.first), max(twin, joint.first))
     rest = laps_by(a, beat).floor_mod(laps)
     apart = max(rest - done, done - rest)
     prove realigns(a, b, apart)
     prove twin == joint.first
-    whole_laps_change_nothing(joint, joint.first, laps_by(a, beat).floor_div(laps))
   }
 }

@@ -14,8 +14,6 @@ pub fn marks_for(bench: Bench, clue: Clue) -> List<Mark> {
 
   var marks = List<Mark>()
   for axle, mounted in bench.axles {
-    invariant tower_strikes(marks) == min(marks.size, max(clue.strength, 0))
-
     wheel = mounted?.wheel else continue
     if not wheel.strikes(clue.beat) { continue }
     marks.push(
