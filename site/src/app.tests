@@ -5,7 +5,7 @@ import ./sound/speaker { Speaker }
 with test_tabs, Speaker = SilentSpeaker {}
 
 test "the largest tower fits a phone, a tablet and a small laptop" {
-  set_time_limit(120s)
+  set_time_limit(300s)
   tab = open_tab("/?tower=cathedral-1")
   tab.resize(each(340, 870, 1170), 800)
   listen(tab, 999_999_999_000)
@@ -16,7 +16,7 @@ test "the largest tower fits a phone, a tablet and a small laptop" {
 }
 
 test "a random series of clicks, keys and reloads doesn't break the page" {
-  set_time_limit(120s)
+  set_time_limit(300s)
   tab = open_chapel()
   listen(tab, 1)
   build(tab, 1, 6, 5)

@@ -3,6 +3,7 @@ import ../helpers { open_chapel, text_of }
 
 // The other page tests have a silent speaker, which spares them from starting Chromium.
 test "the browser's own audio takes a stretch, and then one that interrupts it" with test_tabs {
+  set_time_limit(120s)
   tab = open_chapel()
   tab.click("Listen")
   wait(1s)

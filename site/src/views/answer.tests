@@ -72,3 +72,11 @@ test "giving up asks first" {
   tab.click("Show the wheels")
   expect text_of(tab, ".ending h3") == "Midnight came on beat 173."
 }
+
+test "a win rings a peal, and a loss tolls once" {
+  (last_call, bells) = each((173, 9), (102, 1))
+  tab = open_chapel()
+  for beat in [100, 101, last_call] { call_midnight(tab, beat) }
+  played = Speaker.play.calls.last() else panic("nothing was played")
+  expect played.args.notes.count(note => note.instrument == :great_bell) == bells
+}

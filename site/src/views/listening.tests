@@ -1,4 +1,4 @@
-import test_tabs { css, wait }
+import test_tabs { css, open_tab, wait }
 import ../helpers { SilentSpeaker, listen, marks, open_chapel, text_of }
 import ../sound/speaker { Speaker }
 
@@ -62,4 +62,10 @@ test "a double click burns only one candle" {
   wait(1s)
   tab.click("Listen")
   expect text_of(tab, ".candles") == "2 candles left"
+}
+
+test "a count that was cut short isn't given as exact" {
+  tab = open_tab("/?tower=cathedral-1")
+  listen(tab, 1)
+  expect text_of(tab, ".suspects") == "More than 99 sets of wheels fit what you've heard."
 }

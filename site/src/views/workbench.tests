@@ -44,6 +44,7 @@ test "the bench plays alone or against the tower, for free" {
 fn rotation(tab: BrowserTab) -> Text { tab.attribute(css(".axles .rotor"), "style") else "" }
 
 test "a rival turns a tooth on each beat, and goes on forward as it strikes" {
+  set_time_limit(120s)
   tab = open_chapel()
   listen(tab, 1)
   build(tab, 1, 4, 1)
