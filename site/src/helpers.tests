@@ -18,6 +18,22 @@ pub fn build(tab: BrowserTab, number: Int, lap: Int, first: Int) {
   tab.type("First strike of wheel {number}", "{first}")
 }
 
+// Opens a tower, listens from each of `starts`, and builds each wheel from its lap and first strike.
+pub fn open_with(code: Str, starts: [Int], wheels: [(Int, Int)]) -> BrowserTab {
+  tab = open_tab("/?tower={code}")
+  for start in starts { listen(tab, start) }
+  for axle, (lap, first) in wheels { build(tab, axle + 1, lap, first) }
+  tab
+}
+
+// Cranks on to each wheel's strike in turn, and latches it. The wheels have to meet.
+pub fn latch_all(tab: BrowserTab) {
+  for number in 1..=tab.count(css(".latch")) {
+    while tab.is_disabled("Latch wheel {number}") { tab.click(css(".forward")) }
+    tab.click("Latch wheel {number}")
+  }
+}
+
 pub fn call_midnight(tab: BrowserTab, beat: Int) {
   tab.type("Midnight is beat", "{beat}")
   tab.click("Call midnight")

@@ -1,5 +1,7 @@
 import test_tabs { css, open_tab, wait }
-import ../helpers { SilentSpeaker, call_midnight, listen, open_chapel, sounded, text_of }
+import ../helpers {
+  SilentSpeaker, call_midnight, latch_all, listen, open_chapel, open_with, sounded, text_of,
+}
 import ../sound/speaker { Speaker }
 import ./crank { crank_to_midnight }
 
@@ -20,6 +22,13 @@ test "a whole game: listen, build, crank, and call the beat that the bench found
   expect tab.count(css(".revealed .striking")) == 1
   wait(6s)
   expect tab.count(css(".revealed .striking")) == 3
+}
+
+test "a beat isn't offered as midnight by wheels that can't be a tower's" {
+  tab = open_with("chapel-1", [13], [(6, 5), (13, 6), (13, 6)])
+  latch_all(tab)
+  expect text_of(tab, ".position") == "Bench at beat 71"
+  expect tab.value("Midnight is beat") == "" and tab.count(css(".aligned")) == 0
 }
 
 test "a wrong call sounds its beat, says what struck, and costs a star" {
