@@ -2,7 +2,7 @@ import ./stretch { Stretch }
 import ./tower { meeting_on }
 import ./wheel { strength }
 
-fn wheels_of(level: Level) -> List<Wheel> {
+pub fn wheels_of(level: Level) -> List<Wheel> {
   var wheels = List<Wheel>()
   for lap in level.shortest_lap..=level.longest_lap {
     for first in 1..=lap { wheels.push(Wheel { lap, first }) }

@@ -14,6 +14,21 @@ pub type Tower { pub readonly wheels: List<Wheel>, pub readonly midnight: Size }
   claim every beat in 1..@midnight { not all_strike(@wheels, beat) }
   claim @midnight > 60
 
+// What the player is told of every tower's wheels.
+pub spec fn keeps_the_rules(wheels: [Wheel]) -> Bool {
+  not repeats_a_lap(wheels)
+    and ever_meet(wheels)
+    and every beat in 1..=60 { not all_strike(wheels, beat) }
+}
+
+spec fn repeats_a_lap(wheels: [Wheel]) -> Bool {
+  any later in 0..wheels.size {
+    any earlier in 0..later { wheels[earlier].lap == wheels[later].lap }
+  }
+}
+
+spec fn ever_meet(wheels: [Wheel]) -> Bool { any beat: Size { all_strike(wheels, beat) } }
+
 pub fn Tower.of(wheels: [Wheel]) -> Tower? {
   claim if result is some(tower) { tower.wheels == wheels }
 

@@ -1,6 +1,7 @@
 // The panel in which the player names midnight.
 import icons { Icon }
 import widgets/dialog
+import ../rules/appraisal
 import ../rules/stretch { Beat }
 import ../rules/tower { Clue, quiet_beats }
 import ../state/moves
@@ -23,7 +24,7 @@ pub view Answer() {
 view CallForm() {
   var beat: Beat? = none
   var ruled_out: Beat? = none
-  live prediction: Beat? = if session.bench.is_fully_latched() { session.bench.beat } else { none }
+  live prediction = appraisal.prediction(session.bench)
 
   task copy_prediction {
     restart on @prediction

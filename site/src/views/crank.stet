@@ -1,7 +1,7 @@
 // The crank, which turns the rival wheels to find where they strike together.
 import icons { Icon }
+import ../rules/appraisal { appraise, prediction }
 import ../rules/bench { Bench }
-import ../rules/marks { tally }
 import ../rules/tower { Clue }
 import ../rules/wheel { unison }
 import ../state/moves
@@ -10,7 +10,7 @@ import ../state/session
 pub view Crank() {
   live stride = session.bench.stride().with_commas()
 
-  <div class="crank" class.aligned={session.bench.is_fully_latched()}>
+  <div class="crank" class.aligned={prediction(session.bench) is not none}>
     <p class="position" role="status">"Bench at beat " <b>{session.bench.beat.with_commas()}</b></p>
     <button
       class="ghost icon"
@@ -43,12 +43,18 @@ pub view Crank() {
 // This warns of a wrong bench first, since cranking one leads to a wasted call.
 fn advice(bench: Bench, clues: [Clue]) -> Text {
   if unison(bench.wheels()) is none {
-    "These wheels never all strike together, so they can't be the tower's."
-  } else if not tally(bench, clues).is_match() {
-    "These wheels don't match what you've heard yet. Once they do, crank them to find midnight."
-  } else if bench.free_axle() is not none {
-    "The tower has more wheels than this. Listen further to catch the rest."
-  } else if bench.stride() == 1 {
+    return "These wheels never all strike together, so they can't be the tower's."
+  }
+
+  match appraise(bench, clues) {
+    :mismatched => "These wheels don't match what you've heard yet. Once they do, crank them to find midnight."
+    :incomplete => "The tower has more wheels than this. Listen further to catch the rest."
+    :plausible => next_step(bench)
+  }
+}
+
+fn next_step(bench: Bench) -> Text {
+  if bench.stride() == 1 {
     "Crank until a wheel strikes, and latch it. The crank will then stop only on its strikes."
   } else if not bench.is_fully_latched() {
     "What's latched strikes every {bench.stride().with_commas()} beats. Latch the next wheel that joins in."

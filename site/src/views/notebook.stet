@@ -1,5 +1,6 @@
 // The stretches that have been heard, with a mark for each strike.
 import icons { Icon }
+import ../rules/appraisal { appraise }
 import ../rules/marks { Tally, tally }
 import ../rules/stretch { Stretch }
 import ../state/calipers
@@ -26,13 +27,15 @@ view CalipersLine() {
 }
 
 fn calipers_hint() -> Text {
+  match appraise(session.bench, session.game.clues()) {
+    :mismatched | :incomplete => building_hint()
+    :plausible => "Your wheels explain every bell. The crank will find their midnight."
+  }
+}
+
+fn building_hint() -> Text {
   level = session.game.level
   if session.bench.free_axle() is none {
-    is_match = tally(session.bench, session.game.clues()).is_match()
-    if is_match {
-      return "Your wheels explain every bell. The crank will find their midnight."
-    }
-
     return "The bench is full. Remove a wheel to try another."
   }
 
