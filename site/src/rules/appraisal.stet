@@ -3,11 +3,12 @@
 import ./bench { Bench }
 import ./marks { tally }
 import ./stretch { Beat }
-import ./tower { Clue, keeps_the_rules }
-import ./wheel { all_strike, strength }
+import ./tower { Clue, Flaw, flaw_in, keeps_the_rules }
+import ./wheel { all_strike }
 
-// A bench that matches the clues is `incomplete` while it has an empty axle.
-pub type Appraisal = mismatched | incomplete | plausible
+// A bench that matches the clues is `incomplete` while it has an empty axle. It's only held to a
+// tower's rules once it's full, since another wheel can put off its first meeting.
+pub type Appraisal = mismatched | incomplete | flawed(Flaw) | plausible
 
 pub fn appraise(bench: Bench, clues: [Clue]) -> Appraisal {
   spec is_full_match =
@@ -16,7 +17,7 @@ pub fn appraise(bench: Bench, clues: [Clue]) -> Appraisal {
 
   if not tally(bench, clues).is_match() { return :mismatched }
   if bench.free_axle() is not none { return :incomplete }
-  :plausible
+  if flaw_in(bench.wheels()) is some(flaw) { :flawed(flaw) } else { :plausible }
 }
 
 // The beat that the bench offers as a call of midnight.
@@ -24,5 +25,5 @@ pub fn prediction(bench: Bench) -> Beat? {
   claim (result is not none) == (bench.is_fully_latched() and keeps_the_rules(bench.wheels()))
   claim if result is some(beat) { beat > 60 and all_strike(bench.wheels(), beat) }
 
-  if bench.is_fully_latched() { bench.beat } else { none }
+  if bench.is_fully_latched() and flaw_in(bench.wheels()) is none { bench.beat } else { none }
 }

@@ -1,3 +1,4 @@
+import random
 import test_tabs { css }
 import ../helpers { SilentSpeaker, latch_all, open_with, text_of }
 import ../sound/speaker { Speaker }
@@ -5,6 +6,8 @@ import ./puzzle { Puzzle }
 import ./stretch { Stretch }
 import ./suspects { wheels_of }
 import ./wheel { Wheel, strength }
+
+with test_tabs, Speaker = SilentSpeaker {}
 
 type Kind = same_lap | never_meet | too_early | lawful
 
@@ -41,26 +44,23 @@ fn matching_benches(clues: [Clue]) -> List<List<Wheel>> {
 }
 
 // Some kinds are rare, so this goes on through the chapels until one allows such a bench.
-fn find_bench(kind: Kind, from: u8, stretch: Stretch, pick: u8) -> (Puzzle, List<Wheel>) {
-  for number in Int(from) + 1..1000 {
+fn find_bench(kind: Kind, stretch: Stretch, edit rng: random.Rng) -> (Puzzle, List<Wheel>) {
+  for number in rng.between(1, 250)..1000 {
     puzzle = Puzzle { level: :chapel, number }
     benches =
       matching_benches(puzzle.deal().hear(stretch)).filter(wheels => kind_of(wheels) == kind)
-    if not benches.is_empty() { return (puzzle, benches[Int(pick) % benches.size]) }
+    if not benches.is_empty() { return (puzzle, benches[rng.below(benches.size)]) }
   }
 
   panic("no chapel allows such a bench")
 }
 
-test "the page encourages a full, matching bench just when it could be a tower's" (
-  from: u8,
-  start: u8,
-  pick: u8,
-) with test_tabs, Speaker = SilentSpeaker {} {
+test "the page encourages a full, matching bench just when it could be a tower's" {
   set_time_limit(300s)
   kind = Kind.all[each(0..4)]
-  stretch = Stretch { start: Int(start) + 1 }
-  (puzzle, wheels) = find_bench(kind, from, stretch, pick)
+  var rng = random.stream(each(1..=6), Int(kind))
+  stretch = Stretch { start: rng.between(1, 250) }
+  (puzzle, wheels) = find_bench(kind, stretch, edit rng)
   tab = open_with(puzzle.code(), [stretch.start], wheels.map(wheel => (wheel.lap, wheel.first)))
   meeting = first_meeting(wheels)
   if meeting is not none { latch_all(tab) }

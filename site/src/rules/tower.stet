@@ -27,14 +27,35 @@ spec fn repeats_a_lap(wheels: [Wheel]) -> Bool {
   }
 }
 
-spec fn ever_meet(wheels: [Wheel]) -> Bool { any beat: Size { all_strike(wheels, beat) } }
+spec fn ever_meet(wheels: [Wheel]) -> Bool {
+  any beat: Size { all_strike(wheels, beat) }
+}
+
+// Why some wheels can't be a tower's.
+pub type Flaw = same_lap | never_meet | too_early(beat: Size)
+
+// The first rule that these wheels break.
+pub fn flaw_in(wheels: [Wheel]) -> Flaw? {
+  claim (result is none) == keeps_the_rules(wheels)
+  claim (result is some(:same_lap)) == repeats_a_lap(wheels)
+  claim if result is some(:never_meet) { not ever_meet(wheels) }
+  claim if result is some(:too_early(beat)) {
+    1 <= beat <= 60
+      and all_strike(wheels, beat)
+      and every earlier in 1..beat { not all_strike(wheels, earlier) }
+  }
+
+  if not have_different_laps(wheels) { return :same_lap }
+  joint = unison(wheels) else return :never_meet
+  prove all_strike(wheels, joint.first)
+  if joint.first <= quiet_beats { :too_early(joint.first) } else { none }
+}
 
 pub fn Tower.of(wheels: [Wheel]) -> Tower? {
   claim if result is some(tower) { tower.wheels == wheels }
 
-  if not have_different_laps(wheels) { return none }
+  if flaw_in(wheels) is not none { return none }
   joint = try unison(wheels)
-  if joint.first <= quiet_beats { return none }
   Tower { wheels, midnight: joint.first }
 }
 

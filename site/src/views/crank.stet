@@ -2,7 +2,7 @@
 import icons { Icon }
 import ../rules/appraisal { appraise, prediction }
 import ../rules/bench { Bench }
-import ../rules/tower { Clue }
+import ../rules/tower { Clue, Flaw }
 import ../rules/wheel { unison }
 import ../state/moves
 import ../state/session
@@ -42,15 +42,21 @@ pub view Crank() {
 
 // This warns of a wrong bench first, since cranking one leads to a wasted call.
 fn advice(bench: Bench, clues: [Clue]) -> Text {
-  if unison(bench.wheels()) is none {
-    return "These wheels never all strike together, so they can't be the tower's."
-  }
+  if unison(bench.wheels()) is none { return warning(:never_meet) }
 
   match appraise(bench, clues) {
-    :mismatched => "These wheels don't match what you've heard yet. Once they do, crank them to find midnight."
+    :mismatched =>
+      "These wheels don't match what you've heard yet. Once they do, crank them to find midnight."
     :incomplete => "The tower has more wheels than this. Listen further to catch the rest."
+    :flawed(flaw) => warning(flaw)
     :plausible => next_step(bench)
   }
+}
+
+table warning(flaw: Flaw) -> Str {
+  :same_lap     => "These wheels repeat a lap, so they can't be the tower's."
+  :never_meet   => "These wheels never all strike together, so they can't be the tower's."
+  :too_early(_) => "These wheels all strike too early, so they can't be the tower's."
 }
 
 fn next_step(bench: Bench) -> Text {

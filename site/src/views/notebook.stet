@@ -3,6 +3,7 @@ import icons { Icon }
 import ../rules/appraisal { appraise }
 import ../rules/marks { Tally, tally }
 import ../rules/stretch { Stretch }
+import ../rules/tower { Flaw, quiet_beats }
 import ../state/calipers
 import ../state/playback { Piece }
 import ../state/session
@@ -29,7 +30,16 @@ view CalipersLine() {
 fn calipers_hint() -> Text {
   match appraise(session.bench, session.game.clues()) {
     :mismatched | :incomplete => building_hint()
+    :flawed(flaw) => "Your wheels explain every bell, but {objection(flaw)}"
     :plausible => "Your wheels explain every bell. The crank will find their midnight."
+  }
+}
+
+fn objection(flaw: Flaw) -> Text {
+  match flaw {
+    :same_lap => "two have the same lap. The tower's never do."
+    :never_meet => "they never all strike together. The tower's do."
+    :too_early(beat) => "they all strike on beat {beat}. Midnight comes after beat {quiet_beats}."
   }
 }
 
