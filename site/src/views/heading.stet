@@ -2,6 +2,7 @@
 import icons { Icon }
 import ../rules/level { Level }
 import ../rules/puzzle { Puzzle, PuzzleNumber }
+import ../rules/tower { quiet_beats }
 import ../state/session
 
 pub view Levels() {
@@ -33,7 +34,8 @@ pub view Heading() {
       <b>"{@level.wheel_count} hidden wheels"</b>
       " each strike the chime once a lap. Their laps are all different, "
       <b>"from {@level.shortest_lap} to {@level.longest_lap} beats"</b>
-      ". Midnight is the first beat on which they all strike together. When is it?"
+      ". Midnight is the first beat on which they all strike together. "
+      "It always comes, and only after beat {quiet_beats}. When is it?"
     </p>
   </div>
 }

@@ -14,6 +14,13 @@ test "each level says what's hidden in it" {
     == "5 hidden wheels | from 3 to 24 beats | 6 candles left"
 }
 
+test "the brief gives every rule that a bench is held to" {
+  expect text_of(open_chapel(), ".brief")
+    == "3 hidden wheels each strike the chime once a lap. Their laps are all different, "
+      + "from 3 to 14 beats. Midnight is the first beat on which they all strike together. "
+      + "It always comes, and only after beat 60. When is it?"
+}
+
 test "a win leads on to another tower, and each level adds up its stars" {
   tab = open_tab("/")
   call_midnight(tab, 74)
