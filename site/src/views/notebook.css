@@ -32,20 +32,26 @@
   padding-inline: 7px;
 }
 
-/* The words change as the pointer moves, and mustn't push the beats out from under it. */
+/* The words change as the pointer moves, and mustn't push the beats out from under it. So there's
+   always room for two lines, or three on a phone. */
 .calipers-line {
   display: flex;
   align-items: center;
   gap: 8px;
-  height: 2.4em;
+  min-height: 2.4em;
   margin-block: -4px -8px;
   line-height: 1.2;
 }
+
+/* On a touch screen, Undo is taller than two lines. */
+.calipers-line button { margin-block: -4px; }
 
 .calipers { flex: 1; }
 .calipers-line.open { color: var(--foreground); }
 
 @media (width < 560px) {
+  .calipers-line { min-height: 3.6em; }
+
   .stretch header {
     display: grid;
     grid-template-columns: minmax(0, 1fr) auto;
