@@ -18,7 +18,8 @@ pub fn build(tab: BrowserTab, number: Int, lap: Int, first: Int) {
   tab.type("First strike of wheel {number}", "{first}")
 }
 
-// Opens a tower, listens from each of `starts`, and builds each wheel from its lap and first strike.
+// Opens a tower, listens from each of `starts`, and builds each wheel from its lap and first
+// strike.
 pub fn open_with(code: Str, starts: [Int], wheels: [(Int, Int)]) -> BrowserTab {
   tab = open_tab("/?tower={code}")
   for start in starts { listen(tab, start) }
