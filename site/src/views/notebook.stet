@@ -1,6 +1,6 @@
 // The stretches that have been heard, with a mark for each strike.
 import icons { Icon }
-import ../rules/appraisal { appraise }
+import ../rules/appraisal { Appraisal, appraise }
 import ../rules/marks { Tally, tally }
 import ../rules/stretch { Stretch }
 import ../rules/tower { Flaw, quiet_beats }
@@ -18,17 +18,19 @@ pub view Notebook() {
 }
 
 view CalipersLine() {
+  live appraisal = appraise(session.bench, session.game.clues())
+
   <div class="calipers-line hint" class.open={calipers.anchor is not none}>
     <Icon name={icons.drafting_compass}/>
-    <p class="calipers" aria-live="polite">{calipers_hint()}</p>
+    <p class="calipers" aria-live="polite">{calipers_hint(@appraisal)}</p>
     if calipers.can_undo {
       <button class="small" on.click={calipers.undo()}><Icon name={icons.undo_2}/>"Undo"</button>
     }
   </div>
 }
 
-fn calipers_hint() -> Text {
-  match appraise(session.bench, session.game.clues()) {
+fn calipers_hint(appraisal: Appraisal) -> Text {
+  match appraisal {
     :mismatched | :incomplete => building_hint()
     :flawed(flaw) => "Your wheels explain every bell, but {objection(flaw)}"
     :plausible => "Your wheels explain every bell. The crank will find their midnight."
