@@ -16,6 +16,14 @@ pub type Game {
 }
   claim @stretches.size <= @level.candles
   claim @calls.size <= calls_allowed
+  // No move changes the tower or takes back a candle or a call, and none changes a finished game.
+  claim every method {
+    @level == old @level
+      and identical(@tower, old @tower)
+      and @stretches.starts_with(old @stretches)
+      and @calls.starts_with(old @calls)
+      and if old @is_over() { identical(self, old self) }
+  }
 
 pub fn Game.new(level: Level, tower: Tower) -> Game { Game { level, tower } }
 
@@ -33,13 +41,25 @@ pub fn Game.restored(
 
 pub fn Game.candles_left(self) -> Int { @level.candles - @stretches.size }
 
-pub fn Game.calls_left(self) -> Int { calls_allowed - @calls.size }
+pub fn Game.calls_left(self) -> Int {
+  claim result == 3 - @calls.size
+
+  calls_allowed - @calls.size
+}
 
 pub fn Game.is_won(self) -> Bool { @calls.any(call => call == @tower.midnight) }
 
-pub fn Game.is_over(self) -> Bool { @is_won() or @calls_left() == 0 or @gave_up }
+pub fn Game.is_over(self) -> Bool {
+  claim result == (@calls.size == 3 or @gave_up or any call in @calls { call == @tower.midnight })
 
-pub fn Game.has_heard(self, beat: Int) -> Bool { @stretches.any(stretch => stretch.has(beat)) }
+  @is_won() or @calls_left() == 0 or @gave_up
+}
+
+pub fn Game.has_heard(self, beat: Int) -> Bool {
+  claim result == any stretch in @stretches { stretch.start <= beat < stretch.start + 12 }
+
+  @stretches.any(stretch => stretch.has(beat))
+}
 
 // A stretch is free if it holds nothing new, even if its beats were heard in two pieces.
 pub fn Game.is_free(self, stretch: Stretch) -> Bool {
@@ -81,6 +101,20 @@ pub fn Game.call(edit self, beat: Beat) -> Verdict {
   claim if result is :ruled_out | :too_late { identical(self, old self) }
   claim identical(self, Game { ..old self, calls: @calls })
 
+  // Just these calls are spared. Any other that's made in time costs exactly one.
+  spec was_heard_to_miss = old @has_heard(beat)
+    and any wheel in old @tower.wheels { not wheel.strikes(beat) }
+  spec is_spared = beat <= 60 or old @calls.has(beat) or was_heard_to_miss
+  claim (result == :too_late) == old @is_over()
+  claim (result == :ruled_out) == (is_spared and not old @is_over())
+  claim if result is :midnight | :wrong {
+    @calls == old @calls + [beat] and @calls_left() == old @calls_left() - 1
+  }
+
+  // Nobody pays twice for one beat, or loses with a call in hand.
+  claim if old @calls.has(beat) { @calls_left() == old @calls_left() }
+  claim if result == :wrong { @is_over() == (old @calls_left() == 1) }
+
   if @is_over() { return :too_late }
   if @rules_out(beat) { return :ruled_out }
   @calls.push(beat)
@@ -94,7 +128,7 @@ fn Game.rules_out(self, beat: Beat) -> Bool {
 }
 
 pub fn Game.give_up(edit self) {
-  claim @stretches == old @stretches and @is_over()
+  claim identical(self, Game { ..old self, gave_up: @gave_up }) and @is_over()
 
   if not @is_over() { @gave_up = true }
 }
@@ -125,4 +159,11 @@ pub fn Game.has_earned(self, star: Star) -> Bool {
   }
 }
 
-pub fn Game.stars(self) -> Int { Star.all.count(star => @has_earned(star)) }
+pub fn Game.stars(self) -> Int {
+  claim (result == 0) == not @is_won()
+  claim (result == 1) == (@is_won() and @calls.size > 1 and @stretches.size > @level.par)
+  claim (result == 3) == (@is_won() and @calls.size == 1 and @stretches.size <= @level.par)
+  claim 0 <= result <= 3
+
+  Star.all.count(star => @has_earned(star))
+}

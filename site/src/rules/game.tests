@@ -34,6 +34,11 @@ test "a call that's known to be wrong isn't counted" {
   expect game.call(100) == :midnight
 }
 
+test "a full strike that was heard costs a call, since it might have been the first" {
+  var game = chapel(heard: [200])
+  expect game.call(205) == :wrong and game.calls_left() == 2
+}
+
 test "the third wrong call ends the game" {
   var game = chapel()
   for beat in [70, 80, 90] { expect game.call(beat) == :wrong }
