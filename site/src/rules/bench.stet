@@ -18,10 +18,30 @@ pub Rival is Json
 pub Bench is Json
 
 fn latches_hold(axles: [Rival?], beat: Size) -> Bool {
+  claim result == every axle in axles {
+    if is_latched(axle) { is_striking(axle, beat) }
+  }
+
   axles.all(axle => match axle {
     some(rival) if rival.is_latched => rival.wheel.strikes(beat)
     else => true
   })
+}
+
+spec fn is_latched(axle: Rival?) -> Bool { axle is some(rival) and rival.is_latched }
+
+spec fn is_striking(axle: Rival?, beat: Size) -> Bool {
+  axle is some(rival) and rival.wheel.strikes(beat)
+}
+
+spec fn has_same_wheels(a: Bench, b: Bench) -> Bool {
+  a.axles.size == b.axles.size and every i, axle in a.axles { axle?.wheel == b.axles[i]?.wheel }
+}
+
+spec fn differs_only_on(axle: Int, a: Bench, b: Bench) -> Bool {
+  a.beat == b.beat
+    and a.axles.size == b.axles.size
+    and every other in 0..a.axles.size { other == axle or a.axles[other] == b.axles[other] }
 }
 
 pub fn Bench.new(axle_count: Size) -> Bench { Bench { axles: List.filled(axle_count, none) } }
@@ -41,19 +61,31 @@ pub fn Bench.strengths(self, stretch: Stretch) -> List<Int> {
 
 pub fn Bench.mount(edit self, axle: Size, wheel: Wheel) {
   require wheel.lap <= longest_lap
+  claim @axles[axle] == Rival { wheel, is_latched: false } and differs_only_on(axle, self, old self)
 
   @axles[axle] = Rival { wheel }
 }
 
-pub fn Bench.clear(edit self, axle: Size) { @axles[axle] = none }
+pub fn Bench.clear(edit self, axle: Size) {
+  claim @axles[axle] is none and differs_only_on(axle, self, old self)
+
+  @axles[axle] = none
+}
 
 // A latch only catches on a wheel that's striking.
 pub fn Bench.toggle_latch(edit self, axle: Size) {
+  claim is_latched(@axles[axle])
+    == old (is_striking(@axles[axle], @beat) and not is_latched(@axles[axle]))
+  claim has_same_wheels(self, old self) and differs_only_on(axle, self, old self)
+
   rival = @axles[axle] else return
   @axles[axle] = Rival { ..rival, is_latched: not rival.is_latched and rival.wheel.strikes(@beat) }
 }
 
 pub fn Bench.latch_all_striking(edit self) {
+  claim every axle in @axles { is_latched(axle) == is_striking(axle, @beat) }
+  claim @beat == old @beat and has_same_wheels(self, old self)
+
   for axle in 0..@axles.size {
     if @axles[axle]?.is_latched == false { @toggle_latch(axle) }
   }
@@ -85,6 +117,7 @@ pub fn Bench.next_stop(self) -> Beat? {
   }
 
   claim if result is some(stop) { stop > @beat and latches_hold(@axles, stop) }
+  claim if result is some(stop) { stop == @beat + @stride() }
   claim if result is some(stop) {
     every passed in @beat + 1..stop { not latches_hold(@axles, passed) }
   }
@@ -99,11 +132,35 @@ pub fn Bench.previous_stop(self) -> Beat? {
   Beat.of(@beat - @stride())
 }
 
-pub fn Bench.turn_forward(edit self) { @beat = @next_stop() else return }
+pub fn Bench.turn_forward(edit self) {
+  claim @beat == old (@next_stop() else @beat)
+  claim identical(self, Bench { ..old self, beat: @beat })
 
-pub fn Bench.turn_back(edit self) { @beat = @previous_stop() else return }
+  @beat = @next_stop() else return
+}
+
+pub fn Bench.turn_back(edit self) {
+  claim @beat == old (@previous_stop() else @beat)
+  claim identical(self, Bench { ..old self, beat: @beat })
+
+  @beat = @previous_stop() else return
+}
+
+// A player who cranks one stop too far can always get back. This is proved, and nothing calls it.
+pub fn turning_back_undoes_a_turn(bench: Bench) -> Bool {
+  claim result
+
+  if bench.next_stop() is none { return true }
+  var turned = copy bench
+  turned.turn_forward()
+  turned.turn_back()
+  turned == bench
+}
 
 pub fn Bench.rewind(edit self) {
+  claim @beat == 1 and has_same_wheels(self, old self)
+  claim every axle in @axles { not is_latched(axle) }
+
   @axles = @axles.map(axle => axle.map(rival => Rival { wheel: rival.wheel }))
   @beat = 1
 }

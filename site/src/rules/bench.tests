@@ -40,3 +40,16 @@ test "a latch catches only on a strike, and lets go if the wheel is changed" {
   bench.rewind()
   expect bench.beat == 1 and bench.stride() == 1
 }
+
+test "the crank stays where it is at either end" {
+  var bench = Bench {
+    axles: [Rival { wheel: Wheel { lap: 3, first: 3 }, is_latched: true }],
+    beat: 3,
+  }
+
+  bench.turn_back()
+  expect bench.beat == 3
+  bench.beat = 999_999_999_996
+  for _ in 0..2 { bench.turn_forward() }
+  expect bench.beat == 999_999_999_999
+}
