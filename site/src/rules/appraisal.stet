@@ -1,7 +1,7 @@
 // Decides when the page may encourage a bench. Nothing here is given the tower, so it can't let
 // slip more than the player has heard and been told.
 import ./bench { Bench }
-import ./marks { tally }
+import ./marks { sounds_the_same, tally }
 import ./stretch { Beat }
 import ./tower { Clue, Flaw, flaw_in, keeps_the_rules }
 import ./wheel { all_strike }
@@ -11,8 +11,11 @@ import ./wheel { all_strike }
 pub type Appraisal = mismatched | incomplete | flawed(Flaw) | plausible
 
 pub fn appraise(bench: Bench, clues: [Clue]) -> Appraisal {
-  spec is_full_match =
-    (every axle in bench.axles { axle is not none }) and tally(bench, clues).is_match()
+  spec is_full = every axle in bench.axles { axle is not none }
+  spec is_full_match = is_full and sounds_the_same(bench, clues)
+  claim (result == :mismatched) == not sounds_the_same(bench, clues)
+  claim (result == :incomplete) == (sounds_the_same(bench, clues) and not is_full)
+  claim if result is :flawed(flaw) { flaw_in(bench.wheels()) == flaw }
   claim (result == :plausible) == (is_full_match and keeps_the_rules(bench.wheels()))
 
   if not tally(bench, clues).is_match() { return :mismatched }
@@ -23,7 +26,9 @@ pub fn appraise(bench: Bench, clues: [Clue]) -> Appraisal {
 // The beat that the bench offers as a call of midnight.
 pub fn prediction(bench: Bench) -> Beat? {
   claim (result is not none) == (bench.is_fully_latched() and keeps_the_rules(bench.wheels()))
-  claim if result is some(beat) { beat > 60 and all_strike(bench.wheels(), beat) }
+  claim if result is some(beat) {
+    beat == bench.beat and beat > 60 and all_strike(bench.wheels(), beat)
+  }
 
   if bench.is_fully_latched() and flaw_in(bench.wheels()) is none { bench.beat } else { none }
 }

@@ -46,15 +46,36 @@ spec fn differs_only_on(axle: Int, a: Bench, b: Bench) -> Bool {
 
 pub fn Bench.new(axle_count: Size) -> Bench { Bench { axles: List.filled(axle_count, none) } }
 
-pub fn Bench.wheels(self) -> List<Wheel> { @axles.filter_map(axle => axle?.wheel) }
+// How many rivals strike on a beat, read straight from the axles.
+pub spec fn rivals_striking(axles: [Rival?], beat: Size) -> Int {
+  axles.count(axle => is_striking(axle, beat))
+}
+
+pub fn Bench.wheels(self) -> List<Wheel> {
+  // Each wheel is listed as often as it's mounted, whether or not it's latched.
+  claim every wheel: Wheel {
+    result.count(listed => listed == wheel) == @axles.count(axle => axle?.wheel == wheel)
+  }
+
+  claim every beat: Size { strength(result, beat) == rivals_striking(@axles, beat) }
+
+  @axles.filter_map(axle => axle?.wheel)
+}
 
 pub fn Bench.wheel_on(self, axle: Size) -> Wheel? { (try @axles.get(axle))?.wheel }
 
 pub fn Bench.free_axle(self) -> Size? { @axles.find_where(axle => axle is none) }
 
-pub fn Bench.is_fully_latched(self) -> Bool { @axles.all(axle => axle?.is_latched else false) }
+pub fn Bench.is_fully_latched(self) -> Bool {
+  claim result == every axle in @axles { is_latched(axle) }
+
+  @axles.all(axle => axle?.is_latched else false)
+}
 
 pub fn Bench.strengths(self, stretch: Stretch) -> List<Int> {
+  claim result.size == 12
+  claim every i, strikes in result { strikes == rivals_striking(@axles, stretch.start + i) }
+
   wheels = @wheels()
   stretch.beats().map(beat => strength(wheels, beat))
 }

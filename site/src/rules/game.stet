@@ -135,12 +135,45 @@ pub fn Game.give_up(edit self) {
 
 // A wrong call is a clue too, since the tower answers it by sounding that beat.
 pub fn Game.wrong_calls(self) -> List<Clue> {
+  claim every clue in result { @was_miscalled(clue.beat) and @is_true(clue) }
+  claim every call in @calls {
+    call == @tower.midnight or any clue in result { clue.beat == call }
+  }
+
   wrong = @calls.filter(call => call != @tower.midnight)
   wrong.map(beat => Clue { beat, strength: strength(@tower.wheels, beat) })
 }
 
+spec fn Game.was_miscalled(self, beat: Int) -> Bool {
+  beat != @tower.midnight and any call in @calls { call == beat }
+}
+
+spec fn Game.is_true(self, clue: Clue) -> Bool {
+  clue.strength == @tower.wheels.count(wheel => wheel.strikes(clue.beat))
+}
+
 pub fn Game.clues(self) -> List<Clue> {
-  @stretches.flat_map(stretch => @tower.hear(stretch)) + @wrong_calls()
+  // The clues are true, and are about every beat that the player has heard and no other.
+  claim every clue in result {
+    @is_true(clue) and (@has_heard(clue.beat) or @was_miscalled(clue.beat))
+  }
+
+  claim every beat: Size {
+    if @has_heard(beat) or @was_miscalled(beat) {
+      any clue in result { clue.beat == beat }
+    }
+  }
+
+  heard = @stretches.flat_map(stretch => @tower.hear(stretch))
+  prove every stretch in @stretches {
+    every beat in stretch.start..stretch.start + 12 {
+      any clue in heard { clue.beat == beat }
+    }
+  } by {
+    prove heard.has(@tower.hear(stretch)[beat - stretch.start])
+  }
+
+  heard + @wrong_calls()
 }
 
 pub fn Game.first_unheard_beat(self) -> Beat {

@@ -60,7 +60,7 @@ pub fn Tower.of(wheels: [Wheel]) -> Tower? {
 }
 
 // What a listener learns from one beat.
-pub data Clue { beat: Size, strength: Int }
+pub data Clue { beat: Size, strength: Size }
 
 pub fn Tower.hear(self, stretch: Stretch) -> List<Clue> {
   claim result.size == 12
