@@ -28,6 +28,8 @@ pub fn Visit.of(puzzle: Puzzle, game: Game, bench: Bench) -> Visit {
 
   // Coming back to a tower never gives back a candle or a call, or loses what was heard.
   claim identical(result.resume(game.tower), game)
+  claim result.puzzle == puzzle and result.bench == bench and result.stars == game.stars()
+  claim result.is_over() == game.is_over()
 
   Visit {
     puzzle,
@@ -50,12 +52,37 @@ pub data Journal { visits: List<Visit> = [] }
 
 pub Journal is Json
 
+// All the games are saved as one text, so one that couldn't be read back would lose them all.
+pub proof fn a_journal_reads_back(journal: Journal) {
+  claim json.try_decode<Journal>(json.encode(journal)) == journal
+}
+
 pub fn Journal.visit_to(self, puzzle: Puzzle) -> Visit {
+  // A tower never opens with another's game, and starts afresh only if it has no record.
+  claim result.puzzle == puzzle
+  claim if any visit in @visits { visit.puzzle == puzzle } {
+    @visits.has(result)
+  } else {
+    result == Visit { puzzle, bench: Bench(puzzle.level.wheel_count) }
+  }
+
   @visits.last_where(visit => visit.puzzle == puzzle)
     else Visit { puzzle, bench: Bench(puzzle.level.wheel_count) }
 }
 
 pub fn Journal.write(edit self, visit: Visit) {
+  claim @visit_to(visit.puzzle) == visit and @latest_puzzle() == visit.puzzle
+
+  // Every other tower keeps its game, and its place in the order of visits.
+  claim every other: Puzzle {
+    other == visit.puzzle or @visit_to(other) == (old self).visit_to(other)
+  }
+
+  claim @visits == old @visits.filter(other => other.puzzle != visit.puzzle) + [visit]
+
+  // A tower's stars are never counted twice.
+  claim @visits.count(other => other.puzzle == visit.puzzle) == 1
+
   @visits.retain(other => other.puzzle != visit.puzzle)
   @visits.push(visit)
 }

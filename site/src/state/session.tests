@@ -1,4 +1,4 @@
-import test_tabs { css, open_tab }
+import test_tabs { BrowserTab, css, open_tab }
 import ../helpers { SilentSpeaker, build, call_midnight, listen, open_chapel, text_of }
 import ../sound/speaker { Speaker }
 
@@ -25,6 +25,25 @@ test "two tabs on one tower share its candles, and a tab on another keeps its ow
   listen(second, 50)
   expect text_of(first, ".candles, .stretch h4") == "2 candles left | Beats 1–12 | Beats 50–61"
   expect text_of(gatehouse, "h2, .candles") == "Gatehouse No. 1 | 3 candles left"
+}
+
+// A tab that's frozen isn't told of what another one saves.
+fn miss_what_was_saved(frozen: BrowserTab, other: BrowserTab) {
+  key = "chime-tower-journal"
+  frozen.store(:local, key, other.stored(:local, key), is_heard: false)
+}
+
+test "a save keeps other towers' games, even those that this tab hasn't heard of" {
+  tab = open_chapel()
+  other = open_tab("/?tower=chapel-2", browser: "other")
+  listen(other, 30)
+  other.visit("/?tower=gatehouse-1")
+  call_midnight(other, 74)
+  miss_what_was_saved(tab, other)
+
+  listen(tab, 1)
+  tab.visit("/?tower=chapel-2")
+  expect text_of(tab, "nav .stars, .stretch h4") == "★ 3 | Beats 30–41"
 }
 
 test "the game can be played when nothing can be saved" {
