@@ -17,7 +17,7 @@ pub fn listen(stretch: Stretch) -> Hearing {
   hearing
 }
 
-pub fn crank(turn: fn(edit Bench)) {
+pub fn crank(turn: pure fn(edit Bench)) {
   session.change_bench(turn)
   playback.strike(:bench, strength(session.bench.wheels(), session.bench.beat))
 }

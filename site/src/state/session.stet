@@ -20,19 +20,26 @@ live visit = @journal.visit_to(@puzzle)
 pub live game = @visit.resume(@tower)
 pub live bench = @visit.bench
 
-pub fn change_game<R: Owned>(change: fn(edit Game) -> R) -> R {
-  var changed = copy @game
-  answer = change(edit changed)
-  save(Visit.of(@puzzle, changed, @bench))
-  answer
+// A move is made on the newest save, which this tab may not have heard of yet.
+pub fn change_game<R: Owned>(change: pure fn(edit Game) -> R) -> R {
+  (open, dealt) = (@puzzle, @tower)
+  @saved.change(it => {
+    newest = it.visit_to(open)
+    var changed = newest.resume(dealt)
+    answer = change(edit changed)
+    it.write(Visit.of(open, changed, newest.bench))
+    answer
+  })
 }
 
-pub fn change_bench(change: fn(edit Bench)) {
-  var changed = copy @bench
-  change(edit changed)
-  save(Visit.of(@puzzle, @game, changed))
+pub fn change_bench(change: pure fn(edit Bench)) {
+  open = @puzzle
+  @saved.change(it => {
+    newest = it.visit_to(open)
+    var changed = copy newest.bench
+    change(edit changed)
+    it.write(Visit { ..newest, bench: changed })
+  })
 }
 
 pub fn mount(axle: Size, wheel: Wheel) { change_bench(bench => bench.mount(axle, wheel)) }
-
-fn save(changed: Visit) { @saved.change(it => it.write(changed)) }

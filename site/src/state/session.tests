@@ -46,6 +46,22 @@ test "a save keeps other towers' games, even those that this tab hasn't heard of
   expect text_of(tab, "nav .stars, .stretch h4") == "★ 3 | Beats 30–41"
 }
 
+test "a move in a tab that missed a save doesn't give back a candle or a call" {
+  tab = open_chapel()
+  other = open_tab("/?tower=chapel-1", browser: "other")
+  listen(other, 30)
+  call_midnight(other, 89)
+  miss_what_was_saved(tab, other)
+
+  (move, left) = each(
+    ("Add wheel 1", "3 candles left | Beats 30–41 | 2 calls left"),
+    ("Listen", "2 candles left | Beats 1–12 | Beats 30–41 | 2 calls left"),
+  )
+  tab.click(move)
+  tab.reload()
+  expect text_of(tab, ".candles, .stretch h4, .calls") == left
+}
+
 test "the game can be played when nothing can be saved" {
   tab = open_chapel()
   tab.set_storage_full(true)
