@@ -44,7 +44,7 @@ view Page() {
 }
 
 view Desk() {
-  if session.game.is_over() { <Ending/> }
+  if session.game.revealed_tower() is some(tower) { <Ending tower={tower}/> }
   <div class="desk">
     <Listening/>
     <div class="side"><Workbench/></div>

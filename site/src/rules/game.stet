@@ -8,7 +8,8 @@ pub const calls_allowed = 3
 
 pub type Game {
   pub readonly level: Level,
-  pub readonly tower: Tower,
+  // This is the secret. The page learns of it only through the methods here.
+  tower: Tower,
   // Each of these cost a candle. They're in the order that they were heard.
   pub readonly stretches: List<Stretch> = [],
   pub readonly calls: List<Beat> = [],
@@ -38,6 +39,15 @@ pub fn Game.restored(
 
   Game { level, tower, stretches, calls, gave_up }
 }
+
+pub fn Game.revealed_tower(self) -> read Tower? {
+  claim if @is_over() { result == @tower } else { result is none }
+
+  if @is_over() { @tower } else { none }
+}
+
+// Claims in other files may speak of the tower, though their code can't.
+pub spec fn Game.hidden_tower(self) -> Tower { @tower }
 
 pub fn Game.candles_left(self) -> Int { @level.candles - @stretches.size }
 
@@ -70,6 +80,26 @@ pub fn Game.is_free(self, stretch: Stretch) -> Bool {
   }
 
   true
+}
+
+// While the game is on, a stretch that hasn't been paid for has no clues.
+pub fn Game.clues_in(self, stretch: Stretch) -> List<Clue> {
+  claim if @is_free(stretch) or @is_over() {
+    result == @tower.hear(stretch)
+  } else {
+    result.is_empty()
+  }
+
+  if @is_free(stretch) or @is_over() { @tower.hear(stretch) } else { [] }
+}
+
+// While the game is on, this is none for a beat that's been neither heard nor called.
+pub fn Game.known_strength(self, beat: Size) -> Int? {
+  claim (result is not none) == (@has_heard(beat) or @was_miscalled(beat) or @is_over())
+  claim if result is some(strikes) { strikes == @tower.wheels.count(wheel => wheel.strikes(beat)) }
+
+  is_known = @has_heard(beat) or @calls.any(call => call == beat) or @is_over()
+  if is_known { strength(@tower.wheels, beat) } else { none }
 }
 
 pub type Hearing = replay | fresh | refused

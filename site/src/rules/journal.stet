@@ -27,7 +27,7 @@ pub fn Visit.of(puzzle: Puzzle, game: Game, bench: Bench) -> Visit {
   require game.level == puzzle.level
 
   // Coming back to a tower never gives back a candle or a call, or loses what was heard.
-  claim identical(result.resume(game.tower), game)
+  claim identical(result.resume(game.hidden_tower()), game)
   claim result.puzzle == puzzle and result.bench == bench and result.stars == game.stars()
   claim result.is_over() == game.is_over()
 

@@ -27,7 +27,7 @@ pub fn call(beat: Beat) -> Verdict {
   if session.game.is_over() {
     show_ending()
   } else if verdict == :wrong {
-    playback.strike(:tower, strength(session.game.tower.wheels, beat))
+    playback.strike(:tower, session.game.known_strength(beat) else panic("it was just called"))
   }
 
   verdict

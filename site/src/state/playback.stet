@@ -1,6 +1,7 @@
 // What's sounding now, so that the pictures can keep time with it.
 import storage
 import ../rules/stretch { Stretch, stretch_size }
+import ../rules/tower { Tower }
 import ../sound/score { Voice, beat_time }
 import ../sound/speaker { Speaker }
 import ../sound/synth { Note }
@@ -19,13 +20,13 @@ pub live bench_beat: Size = match @playhead {
   else => session.bench.beat
 }
 
-// Where the tower's own wheels stand, once they can be seen.
-pub live revealed_beat: Size = @tower_beat else session.game.tower.midnight
-
 pub live tower_beat: Size? = match @playhead {
   some(now) if now.piece != :bench => now.beat
   else => none
 }
+
+// Where the tower's own wheels stand, once they can be seen.
+pub fn revealed_beat(tower: Tower) -> Size { @tower_beat else tower.midnight }
 
 live muted = storage.slot("chime-tower-muted", false)
 pub live is_muted = @muted.value
@@ -46,7 +47,8 @@ pub action play(piece: Piece, stretch: Stretch) {
 }
 
 pub fn play_finale() {
-  play(:finale, Stretch { start: session.game.tower.midnight - stretch_size + 1 })
+  revealed = session.game.revealed_tower() else return
+  play(:finale, Stretch { start: revealed.midnight - stretch_size + 1 })
 }
 
 // Sounds a single beat.
@@ -75,7 +77,7 @@ fn sound(notes: [Note]) {
 }
 
 fn notes_for(piece: Piece, stretch: Stretch) -> List<Note> {
-  tower = session.game.tower.hear(stretch).map(clue => clue.strength)
+  tower = session.game.clues_in(stretch).map(clue => clue.strength)
   match piece {
     :first_hearing | :tower => score.solo(:tower, tower)
     :finale => score.finale(tower, session.game.is_won())

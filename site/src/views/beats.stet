@@ -24,7 +24,7 @@ pub view Beats(stretch: Stretch) {
     on.keydown={move_focus(event)}
     on.pointerleave={if not event.touch { calipers.aim_at(none) }}
   >
-    for i, clue in session.game.tower.hear(stretch) key i {
+    for i, clue in session.game.clues_in(stretch) key i {
       <BeatButton
         clue={clue}
         is_to_come={

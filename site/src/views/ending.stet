@@ -2,12 +2,13 @@
 import icons { Icon }
 import ../rules/game { Star }
 import ../rules/level { Level }
+import ../rules/tower { Tower }
 import ../state/playback
 import ../state/session
 import ./gear { Gear }
 
-pub view Ending() {
-  live midnight = session.game.tower.midnight.with_commas()
+pub view Ending(tower: Tower) {
+  live midnight = tower.midnight.with_commas()
 
   <section
     class="panel ending"
@@ -33,9 +34,9 @@ pub view Ending() {
       </div>
     </div>
     <ul class="revealed" aria-label="The tower's wheels">
-      for wheel in session.game.tower.wheels key wheel.lap {
+      for wheel in tower.wheels key wheel.lap {
         <li>
-          <Gear class="picture" wheel={wheel} beat={playback.revealed_beat}/>
+          <Gear class="picture" wheel={wheel} beat={playback.revealed_beat(tower)}/>
           <span>"Every {wheel.lap} "</span>
           <span class="hint">"from beat {wheel.first}"</span>
         </li>

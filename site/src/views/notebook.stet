@@ -59,7 +59,7 @@ fn building_hint() -> Text {
 
 view StretchRow(stretch: Stretch) {
   live is_new = playback.is_playing(:first_hearing, stretch)
-  live clues = session.game.tower.hear(stretch)
+  live clues = session.game.clues_in(stretch)
 
   <article class="stretch" data-start={stretch.start}>
     <header>

@@ -1,6 +1,5 @@
 // The tower itself. Its bell swings and its clock moves in time with the sound, and it has a hatch
 // for each wheel, which opens when the game is over.
-import ../rules/wheel { strength }
 import ../state/playback
 import ../state/session
 import ./gear { Gear }
@@ -33,7 +32,7 @@ view Masonry() {
 // The bell sends out a ring for each wheel that strikes.
 view Bell() {
   live beat = playback.tower_beat else 0
-  live strikes = if @beat == 0 { 0 } else { strength(session.game.tower.wheels, @beat) }
+  live strikes = if @beat == 0 { 0 } else { session.game.known_strength(@beat) else 0 }
 
   <g transform="translate(0 164)" key={@beat}>
     for ring in 0..@strikes { <circle class="ring" cy="34" r={44 + ring * 13}/> }
@@ -69,17 +68,17 @@ const numerals = ["I", "II", "III", "IV", "V", "VI", "VII", "VIII", "IX", "X", "
 
 // The hatches are in pairs, and an odd one goes in the middle.
 view Hatches() {
-  wheels = session.game.tower.wheels
+  count = session.game.level.wheel_count
 
-  for i, wheel in wheels key i {
-    x = if i % 2 == 1 { 31 } else if i + 1 < wheels.size { -31 } else { 0 }
+  for i in 0..count {
+    x = if i % 2 == 1 { 31 } else if i + 1 < count { -31 } else { 0 }
     <g transform="translate({x} {432 + i / 2 * 63})">
       <circle class="opening" r="28"/>
-      if session.game.is_over() {
+      if session.game.revealed_tower() is some(tower) {
         <Gear
           class="works"
-          wheel={wheel}
-          beat={playback.revealed_beat}
+          wheel={tower.wheels[i]}
+          beat={playback.revealed_beat(tower)}
           x="-28"
           y="-30"
           width="56"
