@@ -4,6 +4,8 @@ import ./stretch { Beat, Stretch }
 import ./tower { Clue, Tower, quiet_beats }
 import ./wheel { all_strike, strength }
 
+part secrecy
+
 pub const calls_allowed = 3
 
 pub type Game {
@@ -207,6 +209,8 @@ pub fn Game.clues(self) -> List<Clue> {
 }
 
 pub fn Game.first_unheard_beat(self) -> Beat {
+  claim not @has_heard(result) and every earlier in 1..result { @has_heard(earlier) }
+
   var beat = 1
   while @has_heard(beat) { beat += 1 }
   beat

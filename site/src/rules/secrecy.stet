@@ -1,0 +1,83 @@
+// Proves that a game gives away nothing of its tower before the end. None of this runs.
+//
+// The page can reach the tower only through a Game's public methods, so a new one belongs here.
+part of game
+
+// Two games that are still on, in which the player has done, heard and been told the same things.
+// Their towers may differ in every other way.
+pub spec fn are_alike(a: Game, b: Game) -> Bool {
+  not a.is_over()
+    and not b.is_over()
+    and a.level == b.level
+    and a.tower.wheels.size == b.tower.wheels.size
+    and a.stretches == b.stretches
+    and a.calls == b.calls
+    and every beat: Size {
+      if a.has_heard(beat) or a.was_miscalled(beat) {
+        strength(a.tower.wheels, beat) == strength(b.tower.wheels, beat)
+      }
+    }
+}
+
+pub proof fn no_question_tells_them_apart(
+  a: Game,
+  b: Game,
+  stretch: Stretch,
+  beat: Size,
+  star: Star,
+) {
+  require are_alike(a, b)
+  claim a.revealed_tower() is none and b.revealed_tower() is none
+  claim a.known_strength(beat) == b.known_strength(beat)
+  claim a.clues_in(stretch) == b.clues_in(stretch)
+  claim a.wrong_calls() == b.wrong_calls()
+  claim a.clues() == b.clues() by {
+    prove every heard in a.stretches { identical(a.tower.hear(heard), b.tower.hear(heard)) }
+    flat_map_same(
+      a.stretches,
+      heard => a.tower.hear(heard),
+      b.stretches,
+      heard => b.tower.hear(heard),
+    )
+  }
+
+  claim a.has_heard(beat) == b.has_heard(beat) and a.is_free(stretch) == b.is_free(stretch)
+  claim a.first_unheard_beat() == b.first_unheard_beat()
+  claim a.candles_left() == b.candles_left() and a.calls_left() == b.calls_left()
+  claim a.is_won() == b.is_won()
+    and a.has_earned(star) == b.has_earned(star)
+    and a.stars() == b.stars()
+}
+
+// Listening gets the same answer in both, and tells them apart only if that stretch differs.
+pub fn listening_tells_only_its_stretch(
+  edit a: Game,
+  edit b: Game,
+  stretch: Stretch,
+) -> ProofOnly<Bool> {
+  claim result
+
+  has_same_answer = a.listen(stretch) == b.listen(stretch)
+  sounds_the_same = a.clues_in(stretch) == b.clues_in(stretch)
+  proof_only(
+    if old are_alike(a, b) {
+      has_same_answer and if sounds_the_same { are_alike(a, b) }
+    }
+  )
+}
+
+// A call that wins in neither gets the same verdict in both, so one that's spared is no free hint.
+pub fn a_miss_tells_only_its_beat(edit a: Game, edit b: Game, beat: Beat) -> ProofOnly<Bool> {
+  claim result
+
+  (in_a, in_b) = (a.call(beat), b.call(beat))
+  if in_a == :midnight or in_b == :midnight { return proof_only(true) }
+  sounds_the_same = a.known_strength(beat) == b.known_strength(beat)
+  proof_only(
+    if old are_alike(a, b) {
+      in_a == in_b
+        and a.is_over() == b.is_over()
+        and if sounds_the_same and not a.is_over() { are_alike(a, b) }
+    }
+  )
+}
