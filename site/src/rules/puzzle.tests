@@ -1,3 +1,5 @@
+import ./solver { solutions }
+
 test "a puzzle's code reads back" (puzzle: Puzzle) {
   expect Puzzle.from_code(puzzle.code()) == puzzle
 }
@@ -26,6 +28,7 @@ test "listening from the start singles out a dealt tower within par" {
   stretches = [1, 13, 25, 37, 49].map(start => Stretch { start })
   clues = stretches[..level.par].flat_map(stretch => tower.hear(stretch))
   expect count_suspects(level, clues, 100) == 1
+  expect solutions(level, clues) == [tower.wheels]
 }
 
 test "each of a gatehouse's wheels is heard twice in the first two stretches" {

@@ -1,3 +1,6 @@
+import random
+import ./puzzle { Puzzle }
+import ./solver { solutions }
 import ./stretch { Stretch }
 import ./tower { meeting_on }
 import ./wheel { strength }
@@ -35,10 +38,53 @@ fn clues_from(wheels: [Wheel], starts: [u8]) -> List<Clue> {
 
 type Lap = Int where 3 <= it <= 14
 
-test "the search agrees with trying every chapel" (laps: [Lap; 3], beat: u16, starts: [u8; 2]) {
+test "both searches agree with trying every chapel" (laps: [Lap; 3], beat: u16, starts: [u8; 2]) {
   wheels = meeting_on(Int(beat) + 61, laps.map(lap => Int(lap)))
   clues = clues_from(wheels, starts[..each(1, 2)])
-  expect count_suspects(:chapel, clues, 1_000_000) == count_chapels_slowly(clues)
+  count = count_chapels_slowly(clues)
+  expect count_suspects(:chapel, clues, 1_000_000) == count
+  expect solutions(:chapel, clues).size == count
+}
+
+// These are few enough to leave several sets, and enough for the plain solver to finish.
+table stretches_to_hear(level: Level) -> Int {
+  :gatehouse or :chapel or :guildhall => 1
+  :abbey                              => 2
+  :cathedral                          => 3
+}
+
+// Some games also have a wrong call, and some a stretch that overlaps another.
+fn drawn_clues(level: Level, edit rng: random.Rng) -> List<Clue> {
+  tower = Puzzle { level, number: rng.between(1, 999_999) }.deal()
+  farthest = if rng.chance(0.5) { 200 } else { 999_999_999_000 }
+  var starts = List.filled_by(stretches_to_hear(level), _ => rng.between(1, farthest))
+  if rng.chance(0.3) { starts.push(starts[0] + 2) }
+  var clues = starts.flat_map(start => tower.hear(Stretch { start }))
+  if rng.chance(0.3) {
+    beat = rng.between(61, farthest)
+    clues.push(Clue { beat, strength: strength(tower.wheels, beat) })
+  }
+
+  clues
+}
+
+test "the search agrees with the plain solver at every level" {
+  set_time_limit(300s)
+  level = Level.all[each(0..5)]
+  var rng = random.new(Int(level)), unsettled = 0
+  for _ in 0..60 {
+    clues = drawn_clues(level, edit rng)
+    count = solutions(level, clues).size
+    expect count >= 1
+    for limit in [2, 100, 1_000_000] {
+      expect count_suspects(level, clues, limit) == min(count, limit)
+    }
+
+    if count > 1 { unsettled += 1 }
+  }
+
+  // A search that always found just the true wheels mustn't pass.
+  expect unsettled >= 30
 }
 
 // If a chapel strikes only once in its first twelve beats, its silent laps are 13 and 14.
