@@ -20,8 +20,14 @@ pub fn Puzzle.from_code(code: Str) -> Puzzle? {
   Puzzle { level: try Level.from_name(name), number: try PuzzleNumber.of(try digits.to_int()) }
 }
 
+pub proof fn a_link_names_its_puzzle(puzzle: Puzzle) {
+  claim Puzzle.from_code(puzzle.code()) == puzzle
+}
+
 // Saved games and shared links name only the puzzle, so changing what this deals would spoil them.
 pub fn Puzzle.deal(self) -> Tower {
+  claim suit(@level, result.wheels)
+
   var rng = random.stream(@number, Int(@level))
   loop {
     tower = Tower.of(random_wheels(@level, edit rng)) else continue
@@ -29,6 +35,12 @@ pub fn Puzzle.deal(self) -> Tower {
       return tower
     }
   }
+}
+
+// What the page tells the player of a level's wheels.
+spec fn suit(level: Level, wheels: [Wheel]) -> Bool {
+  wheels.size == level.wheel_count
+    and every wheel in wheels { level.shortest_lap <= wheel.lap <= level.longest_lap }
 }
 
 // The wheels are all set to strike on one far-off beat, so they're sure to meet.

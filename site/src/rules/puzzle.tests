@@ -1,3 +1,8 @@
+import codec
+import sha256
+import test_tabs { css, open_tab }
+import ../helpers { SilentSpeaker }
+import ../sound/speaker { Speaker }
 import ./solver { solutions }
 
 test "a puzzle's code reads back" (puzzle: Puzzle) {
@@ -20,6 +25,64 @@ test "a dealt tower has the wheels that its level promises" {
 test "a puzzle always deals the same tower, since saves and links depend on it" {
   midnights = Level.all.map(level => Int(Puzzle { level, number: 1 }.deal().midnight))
   expect midnights == [74, 173, 911, 47_370, 1_924_502]
+}
+
+// Each wheel is written as its lap and its first strike.
+fn spell(tower: Tower) -> Text {
+  tower.wheels.map(wheel => "{wheel.lap}/{wheel.first}").join(" ")
+}
+
+// Players have these towers. If one of the next three tests fails, mend the dealing and not the
+// test.
+const dealt: List<(Text, Text)> = [
+  ("gatehouse-1", "8/2 13/9"),
+  ("gatehouse-7", "7/5 13/10"),
+  ("gatehouse-999999", "8/4 13/11"),
+  ("chapel-1", "6/5 11/8 14/5"),
+  ("chapel-7", "4/2 10/8 13/3"),
+  ("chapel-999999", "6/5 8/7 14/3"),
+  ("guildhall-1", "6/5 10/1 14/1 17/10"),
+  ("guildhall-7", "4/1 14/11 15/5 16/13"),
+  ("guildhall-999999", "3/3 7/6 8/1 15/15"),
+  ("abbey-1", "4/2 5/5 13/11 17/8 22/4"),
+  ("abbey-7", "3/2 17/3 19/13 20/17 22/13"),
+  ("abbey-999999", "3/3 5/2 11/7 13/11 19/8"),
+  ("cathedral-1", "5/2 16/6 26/8 28/6 29/4 31/22"),
+  ("cathedral-7", "7/1 8/4 18/10 23/5 25/5 26/26"),
+  ("cathedral-999999", "5/5 8/3 14/3 17/10 19/11 29/17"),
+]
+
+test "a link always has the same wheels" {
+  (code, wheels) = dealt[each(0..dealt.size)]
+  expect Puzzle.from_code(code).map(puzzle => spell(puzzle.deal())) == wheels
+}
+
+// The other tests run as native code, but the page deals in JavaScript.
+test "the page deals those wheels too" with test_tabs, Speaker = SilentSpeaker {} {
+  (code, wheels) = dealt[each(0..dealt.size)]
+  tab = open_tab("/?tower={code}")
+  for button in ["Give up", "Show the wheels"] { tab.click(button) }
+  shown = tab.texts(css(".revealed span")).join(" ")
+  expect shown.replace("Every ", "").replace(" from beat ", "/") == wheels
+}
+
+// This covers every wheel of a level's first 1,000 towers, and of 999 more from all over its range.
+fn fingerprint(level: Level) -> Text {
+  numbers = List.filled_by(1000, i => 1 + i) + List.filled_by(999, i => 1999 + 1000 * i)
+  towers = numbers.map(number => spell(Puzzle { level, number }.deal()))
+  codec.hex(sha256.sha256(towers.join("\n"))[..8])
+}
+
+test "ten thousand towers stay as they were dealt" {
+  set_time_limit(300s)
+  (level, expected) = each(
+    (Level.gatehouse, "63fddc321238b2e8"),
+    (Level.chapel, "fd9e9916f64e1065"),
+    (Level.guildhall, "a5279b90d0845cfb"),
+    (Level.abbey, "af2c6530bad0799b"),
+    (Level.cathedral, "3e4e59b571827d27"),
+  )
+  expect fingerprint(level) == expected
 }
 
 test "listening from the start singles out a dealt tower within par" {

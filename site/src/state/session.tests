@@ -1,4 +1,4 @@
-import test_tabs { BrowserTab, css, open_tab }
+import test_tabs { BrowserTab, css, open_blank_tab, open_tab }
 import ../helpers { SilentSpeaker, build, call_midnight, listen, open_chapel, text_of }
 import ../sound/speaker { Speaker }
 
@@ -14,6 +14,24 @@ test "coming back finds the tower, the notebook, the bench and the calls as they
   tab.visit("/")
   expect text_of(tab, "h2, .candles, .stretch h4, .position, .forward, .calls")
     == "Chapel No. 1 | 3 candles left | Beats 85–96 | Bench at beat 10 | Crank +9 | 2 calls left"
+}
+
+const earlier_save =
+  `{"visits":[{"puzzle":{"level":"gatehouse","number":1},"bench":{"axles":[null,null],"beat":1},`
+    + `"stretches":[],"calls":[74],"gave_up":false,"stars":3},`
+    + `{"puzzle":{"level":"chapel","number":7},`
+    + `"bench":{"axles":[null,{"wheel":{"lap":9,"first":1},"is_latched":true},null],"beat":10},`
+    + `"stretches":[{"start":85}],"calls":[98],"gave_up":false,"stars":0}]}`
+
+test "a save that a player already has opens as the same games" {
+  tab = open_blank_tab()
+  tab.store(:local, "chime-tower-journal", earlier_save)
+  tab.visit("/")
+  expect text_of(tab, "nav .stars, h2, .stretch h4, .position, .forward")
+    == "★ 3 | Chapel No. 7 | Beats 85–96 | Bench at beat 10 | Crank +9"
+  expect text_of(tab, ".miss") == "On beat 98, 2 of the 3 wheels struck."
+  tab.visit("/?tower=gatehouse-1")
+  expect text_of(tab, ".ending h3") == "Midnight, on beat 74!"
 }
 
 test "two tabs on one tower share its candles, and a tab on another keeps its own" {
