@@ -47,6 +47,8 @@ pub proof fn meet_once_a_cycle(a: Wheel, b: Wheel, joint: Wheel, laps: Int, done
     rest = laps_by(a, beat).floor_mod(laps)
     apart = max(rest - done, done - rest)
     prove realigns(a, b, apart)
+
+    // So `apart` is 0, and this meeting repeats the one that was found.
     prove twin == joint.first
   }
 }

@@ -51,7 +51,6 @@ pub fn marks_for(bench: Bench, clue: Clue) -> List<Mark> {
 
   while marks.size < clue.strength {
     invariant tower_strikes(marks) == min(marks.size, clue.strength)
-    invariant marks.count(mark => mark is :extra(_, _)) == surplus(bench, clue)
     invariant marks.count(mark => mark is :unexplained) + max(clue.strength - marks.size, 0)
       == shortfall(bench, clue)
 

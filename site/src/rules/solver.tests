@@ -31,10 +31,13 @@ fn completions(chosen: [Wheel], rest: [Wheel], count: Int, owed: [Clue]) -> List
   // Nor is there a way if even the busiest wheel of each of the busiest laps would fall short.
   var most_by_lap = List.filled(32, 0)
   for wheel in usable {
-    most_by_lap[wheel.lap] = max(most_by_lap[wheel.lap], unpaid.count(clue => rings(wheel, clue.beat)))
+    most_by_lap[wheel.lap] =
+      max(most_by_lap[wheel.lap], unpaid.count(clue => rings(wheel, clue.beat)))
   }
 
-  if most_by_lap.sorted().reversed()[..count].sum() < unpaid.sum(clue => clue.strength) { return [] }
+  if most_by_lap.sorted().reversed()[..count].sum() < unpaid.sum(clue => clue.strength) {
+    return []
+  }
 
   usable.flat_map(
     next => completions(
