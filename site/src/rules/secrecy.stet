@@ -66,12 +66,16 @@ pub fn listening_tells_only_its_stretch(
   )
 }
 
-// A call that wins in neither gets the same verdict in both, so one that's spared is no free hint.
+// A call is spared in both or in neither, so sparing is no free hint. Unless it wins, it gets the
+// same verdict in both, and tells them apart only if its own beat differs.
 pub fn a_miss_tells_only_its_beat(edit a: Game, edit b: Game, beat: Beat) -> ProofOnly<Bool> {
   claim result
 
   (in_a, in_b) = (a.call(beat), b.call(beat))
-  if in_a == :midnight or in_b == :midnight { return proof_only(true) }
+  if in_a == :midnight or in_b == :midnight {
+    return proof_only(if old are_alike(a, b) { in_a != :ruled_out and in_b != :ruled_out })
+  }
+
   sounds_the_same = a.known_strength(beat) == b.known_strength(beat)
   proof_only(
     if old are_alike(a, b) {
