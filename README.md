@@ -14,7 +14,7 @@ It's written in Stet, whose pages are experimental, and has only been tried in C
 1. **Listen** from any beat up to 999,999,999,999. A stretch with a new beat in it burns a candle. The page counts the sets of wheels that still fit, so you know when you've heard enough.
 2. **Build** rival wheels, by picking two beats or by setting a lap on the bench. Play them alone or against the tower, and see which strikes they explain.
 3. **Crank** the bench, and latch each wheel as it strikes. The crank then stops only on that wheel's strikes, so its strides grow. That's the Chinese remainder theorem, done by hand.
-4. **Call midnight.** You have three calls. A wrong one sounds that beat, and one that you already knew was wrong isn't counted. There's a star for finding it, one for doing so on the first call, and one for keeping within par.
+4. **Call midnight.** You have three calls. A wrong one sounds that beat. A call isn't counted if its beat is 60 or less, was called before, or was heard with a wheel silent. There's a star for finding it, one for doing so on the first call, and one for keeping within par.
 
 The page tells you the rules that every tower keeps: its laps all differ, and its midnight always comes, after beat 60. It never encourages a full bench that breaks one. If such a bench matches what you've heard, the notebook names the first rule that it breaks, and the line under the crank warns you too. The crank still turns, but it doesn't light up or fill in your call. What the page says of a bench depends only on what you've heard and been told, so wheels that aren't the tower's may still be encouraged.
 
@@ -22,25 +22,56 @@ Games are saved in the browser. An address such as `?tower=abbey-7` is the same 
 
 ## What's proved
 
-These hold for every call that returns. That the code never panics or hangs is only tested.
+These hold for every call that returns. They're about the plain functions in rules/, and stop there: that a button calls the right one, and that the page shows its answer, are only tested.
 
+**The tower**
 - A stretch is the chosen beat and the eleven after it, and each beat's strength is exactly the number of wheels that strike on it.
 - In every tower the laps all differ, every wheel strikes at midnight, they never all strike earlier, and midnight is after beat 60. Wheels that break one of these are refused, and others are dealt.
+- A dealt tower has its level's number of wheels and range of laps. A tower's name in a link reads back as the same level and number.
+
+**The secret**
+- Until a game is over, it gives out neither its tower nor the strength of a beat that hasn't been heard or called.
+- Take two towers of one level that have sounded the same, after the same moves. Until the end, their games give the same answer to every question that the page can ask. Listening tells them apart only by that stretch, and a wrong call only by that beat. A call is spared in both or in neither.
+- The compiler sees to it that no view reads a game's tower, deals it again or plays on a copy. The proof lists today's questions, so add any new one to rules/secrecy.stet. It doesn't cover state/session.stet, which deals the tower, or how long anything takes. Anyone who runs the page's code can deal the tower for themselves.
+
+**Candles and calls**
 - Replaying a stretch is always allowed and changes nothing, even with no candles or after the end. A new stretch costs exactly one candle, and is refused only if there are none or the game is over.
-- While the game is on, a call wins if and only if it names the first beat on which every wheel strikes.
-- A latched wheel is always striking where the crank stands, and neither the next stop nor the previous one skips a beat on which all the latched wheels strike.
-- A bench is judged worth cranking if and only if it's full, is found to match what's been heard, and keeps the rules of every tower. It offers a beat to call if and only if it's fully latched and keeps them. Listing the bench's wheels, and finding whether they match, are only tested.
-- When wheels are refused, the reason is the first that applies of a repeated lap, never meeting, and meeting by beat 60, and the beat that's given is their first meeting. That the notebook shows this reason is only tested.
-- Whatever is on the bench, a beat's list of marks has exactly one for each of the tower's strikes, besides the bench's extras.
-- A game that's rebuilt from its record is the same game. Writing that record to the browser and finding it again are only tested.
+- While the game is on, a call wins if and only if it names the first beat on which every wheel strikes. It's spared if and only if its beat is 60 or less, was called before, or was heard with a wheel silent. Any other costs exactly one call, and no candle.
+- A game is over just when it's won, given up or three calls are spent. No move changes it after that, or ever takes back a candle or a call.
+- A win has one star, another for the first call, and another for keeping within par. Any other game has none.
+
+**The bench**
+- The clues that a bench is judged by are true, and cover every beat that's been heard or wrongly called, and no other. A bench matches if and only if it has the tower's strength on each of them.
+- A bench is judged worth cranking if and only if it's full, matches, and its mounted wheels keep the rules of every tower. It offers the crank's beat as a call if and only if it's fully latched and keeps those rules, whether or not it matches.
+- When wheels are refused, the reason is the first that applies of a repeated lap, never meeting, and meeting by beat 60, and the beat that's given is their first meeting.
+- A beat has one mark for each of the tower's strikes, besides the bench's extras. The unexplained and the extra marks are exactly the strikes that the bench has too few and too many, and a mark only names a rival that strikes there.
+- A latched wheel is always striking where the crank stands. A turn goes to the nearest beat in its direction on which all the latched wheels strike, or stays if there's none, and changes no wheel or latch. Turning back undoes it.
+- Mounting, removing or latching a wheel leaves the crank and the other axles alone. Rewinding goes to beat 1 and lifts the latches, and keeps the wheels.
+
+**Saves**
+- A game that's rebuilt from its record and its tower is the same game.
+- After a record is written in the journal, that tower has that record, and every other tower has the one that it had. The journal reads back from its JSON unchanged. Keeping that text in the browser is only tested.
+
+## What's checked as it runs
+
+- Each deal counts the sets of wheels that fit the first stretches, up to par, and deals again unless there's just one. The count itself is only tested.
+- A save is checked as it's read. If any of it is damaged, the page starts with an empty journal.
 
 ## What's only tested
 
-- A dealt tower has its level's number of wheels and range of laps, and listening from beat 1 singles it out within par.
-- The count of sets that fit agrees with trying every set, for three wheels.
+- That the code never panics or hangs, and so that dealing ends.
+- The count of sets that fit agrees with a separate, plain solver, on 60 games at each level. Both agree with trying every set of three wheels. The abbeys have at least two stretches heard and the cathedrals three, to keep the solver quick.
+- Within par, that solver finds the dealt wheels and no others, for the first 20 towers of each level.
+- The wheels of each level's first 1,000 towers, and of 999 more, stay as they were dealt. The page itself deals 15 chosen towers the same way, and opens a save in today's format.
+- The page's words, controls and notes are the same in a pair of towers that have sounded the same, at each level, through a game that stops just short of the last call. For the gatehouses, every element's classes, styles and labels are compared too, at two points in that game.
 - The notebook, the crank and the call form encourage a full, matching bench just when it keeps the rules, on chapel benches of every kind that are judged by trying each beat.
+- A tab that missed another's save keeps that tab's games, and gives back no candle or call. A browser has no lock on its storage, so one of two saves within a few milliseconds may still be lost.
 - Each beat's strength can be read back from the loudness of the samples, and six wheels don't clip. The sound has been measured, but nobody has judged it by ear.
-- Which rival gets which mark, the stars, and all that the page draws, says and sends to the speaker, including after reloads, in two tabs, with a full or damaged store, and at a phone's width.
+- Which of the striking rivals gets which mark, which star is which, and all that the page draws, says and sends to the speaker, including after reloads, in two tabs, with a full or damaged store, and at a phone's width.
+
+## An open question
+
+Should "Every wheel struck on beat N, but not for the first time" rule out wheels that first meet on N? Today only that beat's strength is a clue, so they're still counted as fitting, and still encouraged. Calling N again is spared. To see it, hear Chapel No. 3 from beat 1, build laps of 5, 13 and 14 that first strike on 4, 7 and 4, and call 774.
 
 ## The code
 
