@@ -51,7 +51,11 @@ pub fn Game.revealed_tower(self) -> read Tower? {
 // Claims in other files may speak of the tower, though their code can't.
 pub spec fn Game.hidden_tower(self) -> Tower { @tower }
 
-pub fn Game.candles_left(self) -> Int { @level.candles - @stretches.size }
+pub fn Game.candles_left(self) -> Int {
+  claim result + @stretches.size == @level.candles and result >= 0
+
+  @level.candles - @stretches.size
+}
 
 pub fn Game.calls_left(self) -> Int {
   claim result == 3 - @calls.size
@@ -59,7 +63,11 @@ pub fn Game.calls_left(self) -> Int {
   calls_allowed - @calls.size
 }
 
-pub fn Game.is_won(self) -> Bool { @calls.any(call => call == @tower.midnight) }
+pub fn Game.is_won(self) -> Bool {
+  claim result == any call in @calls { call == @tower.midnight }
+
+  @calls.any(call => call == @tower.midnight)
+}
 
 pub fn Game.is_over(self) -> Bool {
   claim result == (@calls.size == 3 or @gave_up or any call in @calls { call == @tower.midnight })
