@@ -1,4 +1,4 @@
-import test_tabs
+import test_tabs { BrowserTab }
 import ../helpers { SilentSpeaker, call_midnight, latch_all, open_with, text_of }
 import ../sound/speaker { Speaker }
 
@@ -79,4 +79,26 @@ test "a bench that's short of a wheel may meet early" {
   expect not tab.screen().contains("too early")
   expect text_of(tab, ".calipers") == "Pick two beats to build a wheel that strikes on both."
   expect text_of(tab, ".crank-hint").starts_with("The tower has more wheels than this.")
+}
+
+// Two sets of wheels fit beats 1 to 12 and all strike on beat 774. These do so for the first time.
+fn after_calling_774() -> BrowserTab {
+  tab = open_with("chapel-3", [1], [(5, 4), (13, 7), (14, 4)])
+  expect text_of(tab, ".calipers") == promise
+  call_midnight(tab, 774)
+  expect text_of(tab, ".miss") == "Every wheel struck on beat 774, but not for the first time."
+  tab
+}
+
+test "wheels whose midnight has been called in vain aren't encouraged" {
+  tab = after_calling_774()
+  expect text_of(tab, ".calipers")
+    == "Your wheels explain every bell, but they first meet on beat 774. The tower's met sooner."
+  expect text_of(tab, ".crank-hint")
+    == "You've called these wheels' midnight, so they can't be the tower's."
+}
+
+test "wheels whose midnight has been called in vain aren't counted as fitting" {
+  expect text_of(after_calling_774(), ".suspects")
+    == "Only one set of wheels fits. You've heard enough."
 }
