@@ -1,9 +1,10 @@
 // Decides when the page may encourage a bench. Nothing here is given the tower, so it can't let
 // slip more than the player has heard and been told.
 import ./bench { Bench }
+import ./game { Game }
 import ./marks { sounds_the_same, tally }
 import ./stretch { Beat }
-import ./tower { Clue, Flaw, flaw_in, keeps_the_rules }
+import ./tower { Clue, Flaw, Tower, flaw_in, keeps_the_rules }
 import ./wheel { all_strike }
 
 // A bench that matches the clues is `incomplete` while it has an empty axle. It's only held to a
@@ -21,6 +22,14 @@ pub fn appraise(bench: Bench, clues: [Clue]) -> Appraisal {
   if not tally(bench, clues).is_match() { return :mismatched }
   if bench.free_axle() is not none { return :incomplete }
   if flaw_in(bench.wheels()) is some(flaw) { :flawed(flaw) } else { :plausible }
+}
+
+// A full bench is encouraged just if the game would have gone the same way in a tower of its
+// wheels. So nothing that the player has been told is overlooked, and the true wheels always pass.
+pub proof fn encourages_what_could_be_the_tower(game: Game, bench: Bench, rival: Tower) {
+  require not game.is_over() and bench.free_axle() is none
+  require rival.wheels == bench.wheels() and rival.wheels.size == game.hidden_tower().wheels.size
+  claim (appraise(bench, game.clues()) == :plausible) == game.could_be_in(rival)
 }
 
 // The beat that the bench offers as a call of midnight.

@@ -19,6 +19,11 @@ pub spec fn are_alike(a: Game, b: Game) -> Bool {
     }
 }
 
+// Nothing that the player has heard or been told rules out this tower.
+pub spec fn Game.could_be_in(self, other: Tower) -> Bool {
+  are_alike(self, Game { ..self, tower: other })
+}
+
 pub proof fn no_question_tells_them_apart(
   a: Game,
   b: Game,

@@ -1,9 +1,10 @@
 import random
+import ./game { Game }
 import ./puzzle { Puzzle }
 import ./solver { solutions }
-import ./stretch { Stretch }
+import ./stretch { Beat, Stretch }
 import ./tower { meeting_on }
-import ./wheel { strength }
+import ./wheel { strength, unison }
 
 pub fn wheels_of(level: Level) -> List<Wheel> {
   var wheels = List<Wheel>()
@@ -85,6 +86,35 @@ test "the search agrees with the plain solver at every level" {
 
   // A search that always found just the true wheels mustn't pass.
   expect unsettled >= 30
+}
+
+fn game_after(level: Level, wheels: [Wheel], stretch: Stretch, call: Beat) -> Game {
+  var game = Game(level, Tower.of(wheels) else panic("it's a tower"))
+  _ = game.listen(stretch)
+  _ = game.call(call)
+  game
+}
+
+test "after a wrong call, a set fits just if the same moves would have had the same answers" {
+  set_time_limit(300s)
+  level = each(Level.chapel, :guildhall)
+  var rng = random.new(Int(level)), would_have_won = 0
+  for _ in 0..150 {
+    tower = Puzzle { level, number: rng.between(1, 999_999) }.deal()
+    stretch = Stretch { start: rng.between(1, 49) }
+    cycle = unison(tower.wheels)?.lap else panic("a tower's wheels meet")
+    call = tower.midnight + rng.between(1, 3) * if rng.chance(0.8) { cycle } else { 1 }
+    game = game_after(level, tower.wheels, stretch, call)
+
+    twins = solutions(level, tower.hear(stretch))
+      .map(wheels => game_after(level, wheels, stretch, call))
+      .filter(twin => twin.known_strength(call) == game.known_strength(call))
+    expect count_suspects(level, game.clues(), 1_000_000) == twins.count(twin => not twin.is_won())
+    would_have_won += twins.count(twin => twin.is_won())
+  }
+
+  // Only the verdict tells these from the tower.
+  expect would_have_won >= 5
 }
 
 // If a chapel strikes only once in its first twelve beats, its silent laps are 13 and 14.
