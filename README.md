@@ -16,7 +16,7 @@ It's written in Stet, whose pages are experimental, and has only been tried in C
 3. **Crank** the bench, and latch each wheel as it strikes. The crank then stops only on that wheel's strikes, so its strides grow. That's the Chinese remainder theorem, done by hand.
 4. **Call midnight.** You have three calls. A wrong one sounds that beat. A call isn't counted if its beat is 60 or less, was called before, or was heard with a wheel silent. There's a star for finding it, one for doing so on the first call, and one for keeping within par.
 
-The page tells you the rules that every tower keeps: its laps all differ, and its midnight always comes, after beat 60. It never encourages a full bench that breaks one. If such a bench matches what you've heard, the notebook names the first rule that it breaks, and the line under the crank warns you too. The crank still turns, but it doesn't light up or fill in your call. What the page says of a bench depends only on what you've heard and been told, so wheels that aren't the tower's may still be encouraged.
+The page tells you the rules that every tower keeps: its laps all differ, and its midnight always comes, after beat 60. It never encourages a full bench that breaks one. If such a bench matches what you've heard, the notebook names the first rule that it breaks, and the line under the crank warns you too. They also warn of wheels whose midnight you've already called. The crank still turns, but it doesn't light up or fill in your call. What the page says of a bench depends only on what you've heard and been told, so wheels that aren't the tower's may still be encouraged.
 
 Games are saved in the browser. An address such as `?tower=abbey-7` is the same tower for everyone. Press `?` for help and the keys.
 
@@ -42,7 +42,7 @@ These hold for every call that returns. They're about the plain functions in rul
 
 **The bench**
 - The clues that a bench is judged by are true, and cover every beat that's been heard or wrongly called, and no other. A bench matches if and only if it has the tower's strength on each of them.
-- A bench is judged worth cranking if and only if it's full, matches, and its mounted wheels keep the rules of every tower. It offers the crank's beat as a call if and only if it's fully latched and keeps those rules, whether or not it matches.
+- A bench is judged worth cranking only if it's full and its mounted wheels keep the rules of every tower. While the game is on, such a bench is judged so if and only if the game would have gone the same way in a tower of those wheels. It offers the crank's beat as a call if and only if it's fully latched and keeps those rules, whether or not it matches.
 - When wheels are refused, the reason is the first that applies of a repeated lap, never meeting, and meeting by beat 60, and the beat that's given is their first meeting.
 - A beat has one mark for each of the tower's strikes, besides the bench's extras. The unexplained and the extra marks are exactly the strikes that the bench has too few and too many, and a mark only names a rival that strikes there.
 - A latched wheel is always striking where the crank stands. A turn goes to the nearest beat in its direction on which all the latched wheels strike, or stays if there's none, and changes no wheel or latch. Turning back undoes it.
@@ -60,7 +60,7 @@ These hold for every call that returns. They're about the plain functions in rul
 ## What's only tested
 
 - That the code never panics or hangs, and so that dealing ends.
-- The count of sets that fit agrees with a separate, plain solver, on 60 games at each level. Both agree with trying every set of three wheels. The abbeys have at least two stretches heard and the cathedrals three, to keep the solver quick.
+- The count of sets that fit agrees with a separate, plain solver, on 60 games at each level. Both agree with trying every set of three wheels. The abbeys have at least two stretches heard and the cathedrals three, to keep the solver quick. In 150 chapels and 150 guildhalls, the count after a wrong call agrees with replaying the game in each set.
 - Within par, that solver finds the dealt wheels and no others, for the first 20 towers of each level.
 - The wheels of each level's first 1,000 towers, and of 999 more, stay as they were dealt. The page itself deals 15 chosen towers the same way, and opens a save in today's format.
 - The page's words, controls and notes are the same in a pair of towers that have sounded the same, at each level, through a game that stops just short of the last call. For the gatehouses, every element's classes, styles and labels are compared too, at two points in that game.
@@ -68,10 +68,6 @@ These hold for every call that returns. They're about the plain functions in rul
 - A tab that missed another's save keeps that tab's games, and gives back no candle or call. A browser has no lock on its storage, so one of two saves within a few milliseconds may still be lost.
 - Each beat's strength can be read back from the loudness of the samples, and six wheels don't clip. The sound has been measured, but nobody has judged it by ear.
 - Which of the striking rivals gets which mark, which star is which, and all that the page draws, says and sends to the speaker, including after reloads, in two tabs, with a full or damaged store, and at a phone's width.
-
-## An open question
-
-Should "Every wheel struck on beat N, but not for the first time" rule out wheels that first meet on N? Today only that beat's strength is a clue, so they're still counted as fitting, and still encouraged. Calling N again is spared. To see it, hear Chapel No. 3 from beat 1, build laps of 5, 13 and 14 that first strike on 4, 7 and 4, and call 774.
 
 ## The code
 

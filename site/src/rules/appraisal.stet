@@ -4,12 +4,13 @@ import ./bench { Bench }
 import ./game { Game }
 import ./marks { sounds_the_same, tally }
 import ./stretch { Beat }
-import ./tower { Clue, Flaw, Tower, flaw_in, keeps_the_rules }
+import ./tower { Clue, Flaw, Tower, first_meet_on, flaw_in, keeps_the_rules }
 import ./wheel { all_strike }
 
 // A bench that matches the clues is `incomplete` while it has an empty axle. It's only held to a
-// tower's rules once it's full, since another wheel can put off its first meeting.
-pub type Appraisal = mismatched | incomplete | flawed(Flaw) | plausible
+// tower's rules once it's full, since another wheel can put off its first meeting. It's `miscalled`
+// if its midnight has been called, and wasn't the tower's.
+pub type Appraisal = mismatched | incomplete | flawed(Flaw) | miscalled(beat: Size) | plausible
 
 pub fn appraise(bench: Bench, clues: [Clue]) -> Appraisal {
   spec is_full = every axle in bench.axles { axle is not none }
@@ -17,11 +18,17 @@ pub fn appraise(bench: Bench, clues: [Clue]) -> Appraisal {
   claim (result == :mismatched) == not sounds_the_same(bench, clues)
   claim (result == :incomplete) == (sounds_the_same(bench, clues) and not is_full)
   claim if result is :flawed(flaw) { flaw_in(bench.wheels()) == flaw }
-  claim (result == :plausible) == (is_full_match and keeps_the_rules(bench.wheels()))
+  claim (result is :plausible | :miscalled(_))
+    == (is_full_match and keeps_the_rules(bench.wheels()))
+  claim if result is :miscalled(beat) {
+    first_meet_on(bench.wheels(), beat) and any clue in clues { clue.is_miss and clue.beat == beat }
+  }
 
   if not tally(bench, clues).is_match() { return :mismatched }
   if bench.free_axle() is not none { return :incomplete }
-  if flaw_in(bench.wheels()) is some(flaw) { :flawed(flaw) } else { :plausible }
+  if flaw_in(bench.wheels()) is some(flaw) { return :flawed(flaw) }
+  rival = Tower.of(bench.wheels()) else panic("these wheels have no flaw")
+  if rival.would_have_been_won(clues) { :miscalled(rival.midnight) } else { :plausible }
 }
 
 // A full bench is encouraged just if the game would have gone the same way in a tower of its
@@ -29,7 +36,15 @@ pub fn appraise(bench: Bench, clues: [Clue]) -> Appraisal {
 pub proof fn encourages_what_could_be_the_tower(game: Game, bench: Bench, rival: Tower) {
   require not game.is_over() and bench.free_axle() is none
   require rival.wheels == bench.wheels() and rival.wheels.size == game.hidden_tower().wheels.size
-  claim (appraise(bench, game.clues()) == :plausible) == game.could_be_in(rival)
+  claim if appraise(bench, game.clues()) returns appraisal {
+    (appraisal == :plausible) == game.could_be_in(rival)
+  }
+
+  prove keeps_the_rules(bench.wheels())
+  prove if game.could_be_in(rival) { sounds_the_same(bench, game.clues()) }
+  prove every beat: Size {
+    first_meet_on(bench.wheels(), beat) == (beat == rival.midnight)
+  }
 }
 
 // The beat that the bench offers as a call of midnight.

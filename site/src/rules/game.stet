@@ -175,13 +175,16 @@ pub fn Game.give_up(edit self) {
 
 // A wrong call is a clue too, since the tower answers it by sounding that beat.
 pub fn Game.wrong_calls(self) -> List<Clue> {
-  claim every clue in result { @was_miscalled(clue.beat) and @is_true(clue) }
+  claim every clue in result {
+    clue.is_miss and @was_miscalled(clue.beat) and @is_true(clue)
+  }
+
   claim every call in @calls {
     call == @tower.midnight or any clue in result { clue.beat == call }
   }
 
   wrong = @calls.filter(call => call != @tower.midnight)
-  wrong.map(beat => Clue { beat, strength: strength(@tower.wheels, beat) })
+  wrong.map(beat => Clue { beat, strength: strength(@tower.wheels, beat), is_miss: true })
 }
 
 spec fn Game.was_miscalled(self, beat: Int) -> Bool {
@@ -190,6 +193,7 @@ spec fn Game.was_miscalled(self, beat: Int) -> Bool {
 
 spec fn Game.is_true(self, clue: Clue) -> Bool {
   clue.strength == @tower.wheels.count(wheel => wheel.strikes(clue.beat))
+    and if clue.is_miss { @was_miscalled(clue.beat) }
 }
 
 pub fn Game.clues(self) -> List<Clue> {

@@ -24,7 +24,7 @@ test "with no candles left, only replays are allowed" {
 test "a later full strike isn't midnight" {
   var game = chapel()
   expect game.call(205) == :wrong
-  expect game.clues() == [Clue { beat: 205, strength: 3 }]
+  expect game.clues() == [Clue { beat: 205, strength: 3, is_miss: true }]
 }
 
 test "a call that's known to be wrong isn't counted" {

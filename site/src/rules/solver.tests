@@ -4,7 +4,7 @@ import ./level { Level }
 import ./tower { Clue }
 import ./wheel { Wheel }
 
-// Every set of wheels that keeps a tower's rules and fits the clues, each in order of lap.
+// Every set of wheels that keeps a tower's rules and has the clues' strengths, in order of lap.
 pub fn solutions(level: Level, clues: [Clue]) -> List<List<Wheel>> {
   var wheels = List<Wheel>()
   for lap in level.shortest_lap..=level.longest_lap {

@@ -7,6 +7,7 @@ import ./wheel { Wheel }
 // Stops counting at `limit`.
 pub fn count_suspects(level: Level, clues: [Clue], limit: Int) -> Int {
   var search = Search {
+    misses: clues.filter(clue => clue.is_miss),
     unexplained: clues.map(clue => clue.strength),
     wheel_count: level.wheel_count,
     limit,
@@ -39,6 +40,7 @@ fn candidates_for(level: Level, clues: [Clue]) -> List<Candidate> {
 
 // `unexplained` has, for each clue, the strikes that the chosen wheels don't account for.
 type Search {
+  misses: List<Clue>,
   unexplained: List<Int>,
   wheel_count: Int,
   limit: Int,
@@ -51,7 +53,7 @@ fn Search.choose_from(edit self, candidates: [Candidate]) {
   busiest = candidates.map(candidate => candidate.explains.size).max() else 0
   if @unexplained.sum() > wheels_left * busiest { return }
   if wheels_left == 0 {
-    if Tower.of(@chosen) is not none { @found += 1 }
+    if Tower.of(@chosen) is some(tower) and not tower.would_have_been_won(@misses) { @found += 1 }
     return
   }
 

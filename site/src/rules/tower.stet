@@ -31,6 +31,12 @@ spec fn ever_meet(wheels: [Wheel]) -> Bool {
   any beat: Size { all_strike(wheels, beat) }
 }
 
+pub spec fn first_meet_on(wheels: [Wheel], beat: Size) -> Bool {
+  beat >= 1
+    and all_strike(wheels, beat)
+    and every earlier in 1..beat { not all_strike(wheels, earlier) }
+}
+
 // Why some wheels can't be a tower's.
 pub type Flaw = same_lap | never_meet | too_early(beat: Size)
 
@@ -52,6 +58,7 @@ pub fn flaw_in(wheels: [Wheel]) -> Flaw? {
 }
 
 pub fn Tower.of(wheels: [Wheel]) -> Tower? {
+  claim (result is not none) == keeps_the_rules(wheels)
   claim if result is some(tower) { tower.wheels == wheels }
 
   if flaw_in(wheels) is not none { return none }
@@ -59,8 +66,13 @@ pub fn Tower.of(wheels: [Wheel]) -> Tower? {
   Tower { wheels, midnight: joint.first }
 }
 
-// What a listener learns from one beat.
-pub data Clue { beat: Size, strength: Size }
+// What a listener learns from one beat. A wrong call also tells them that it isn't midnight, which
+// its strength may not.
+pub data Clue { beat: Size, strength: Size, is_miss: Bool = false }
+
+pub fn Tower.would_have_been_won(self, clues: [Clue]) -> Bool {
+  clues.any(clue => clue.is_miss and clue.beat == @midnight)
+}
 
 pub fn Tower.hear(self, stretch: Stretch) -> List<Clue> {
   claim result.size == 12

@@ -49,6 +49,7 @@ fn advice(bench: Bench, clues: [Clue]) -> Text {
       "These wheels don't match what you've heard yet. Once they do, crank them to find midnight."
     :incomplete => "The tower has more wheels than this. Listen further to catch the rest."
     :flawed(flaw) => warning(flaw)
+    :miscalled(_) => "You've called these wheels' midnight, so they can't be the tower's."
     :plausible => next_step(bench)
   }
 }

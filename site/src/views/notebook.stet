@@ -33,6 +33,7 @@ fn calipers_hint(appraisal: Appraisal) -> Text {
   match appraisal {
     :mismatched | :incomplete => building_hint()
     :flawed(flaw) => "Your wheels explain every bell, but {objection(flaw)}"
+    :miscalled(beat) => "Your wheels explain every bell, but they first meet on beat {beat.with_commas()}. The tower's met sooner."
     :plausible => "Your wheels explain every bell. The crank will find their midnight."
   }
 }
