@@ -31,6 +31,32 @@ test "a beat isn't offered as midnight by wheels that can't be a tower's" {
   expect tab.value("Midnight is beat") == "" and tab.count(css(".aligned")) == 0
 }
 
+test "a later meeting of the true wheels isn't offered as midnight" {
+  tab = open_chapel()
+  crank_to_midnight(tab)
+  tab.click("Crank +462")
+  expect tab.value("Midnight is beat") == "" and tab.count(css(".aligned")) == 0
+  tab.click("Crank back")
+  expect tab.value("Midnight is beat") == "173" and tab.count(css(".aligned")) == 1
+}
+
+test "a bench that doesn't match leaves the player's own answer alone" {
+  tab = open_with("chapel-1", [1, 13], [(6, 5), (11, 8), (13, 5)])
+  tab.type("Midnight is beat", "173")
+  latch_all(tab)
+  expect tab.value("Midnight is beat") == "173" and tab.count(css(".aligned")) == 0
+}
+
+test "an offer is taken back when a new stretch refutes it, unless the player has typed over it" {
+  tab = open_with("gatehouse-7", [1], [(7, 5), (17, 10)])
+  latch_all(tab)
+  expect tab.value("Midnight is beat") == "61"
+  typed = each("", "75")
+  if typed != "" { tab.type("Midnight is beat", typed) }
+  listen(tab, 13)
+  expect tab.value("Midnight is beat") == typed and tab.count(css(".aligned")) == 0
+}
+
 test "a wrong call sounds its beat, says what struck, and costs a star" {
   tab = open_chapel()
   call_midnight(tab, 89)
