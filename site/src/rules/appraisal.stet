@@ -48,11 +48,21 @@ pub proof fn encourages_what_could_be_the_tower(game: Game, bench: Bench, rival:
 }
 
 // The beat that the bench offers as a call of midnight.
-pub fn prediction(bench: Bench) -> Beat? {
-  claim (result is not none) == (bench.is_fully_latched() and keeps_the_rules(bench.wheels()))
+pub fn prediction(bench: Bench, clues: [Clue]) -> Beat? {
+  spec is_at_its_midnight = bench.is_fully_latched() and first_meet_on(bench.wheels(), bench.beat)
+  claim (result is not none) == (is_at_its_midnight and appraise(bench, clues) == :plausible)
   claim if result is some(beat) {
     beat == bench.beat and beat > 60 and all_strike(bench.wheels(), beat)
   }
 
   if bench.is_fully_latched() and flaw_in(bench.wheels()) is none { bench.beat } else { none }
+}
+
+// For all that the player knows, a call that's offered would win. With the true wheels, it does.
+pub proof fn an_offer_could_win(game: Game, bench: Bench, rival: Tower) {
+  require not game.is_over()
+  require rival.wheels == bench.wheels() and rival.wheels.size == game.hidden_tower().wheels.size
+  claim if prediction(bench, game.clues()) returns offer {
+    offer is none or (game.could_be_in(rival) and offer == rival.midnight)
+  }
 }

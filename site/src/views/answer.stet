@@ -24,7 +24,7 @@ pub view Answer() {
 view CallForm() {
   var beat: Beat? = none
   var ruled_out: Beat? = none
-  live prediction = appraisal.prediction(session.bench)
+  live prediction = appraisal.prediction(session.bench, session.game.clues())
 
   task copy_prediction {
     restart on @prediction

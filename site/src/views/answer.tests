@@ -1,3 +1,4 @@
+import random
 import test_tabs { css, open_tab, wait }
 import ../helpers {
   SilentSpeaker, call_midnight, latch_all, listen, open_chapel, open_with, sounded, text_of,
@@ -55,6 +56,28 @@ test "an offer is taken back when a new stretch refutes it, unless the player ha
   if typed != "" { tab.type("Midnight is beat", typed) }
   listen(tab, 13)
   expect tab.value("Midnight is beat") == typed and tab.count(css(".aligned")) == 0
+}
+
+test "whatever the moves, the form holds a call just while the crank says that it's found one" {
+  set_time_limit(120s)
+  var rng = random.new(each(1..=8))
+  tab = open_with("gatehouse-7", [1], [(7, 5), (17, 10)])
+  for _ in 0..16 {
+    match rng.below(7) {
+      0 => tab.click(css(".forward"))
+      1 => if not tab.is_disabled("Crank back") { tab.click("Crank back") }
+      2 => tab.type("Lap of wheel 2", "{rng.between(12, 13)}")
+      3 => listen(tab, 13)
+      else => {
+        tab.click("Rewind")
+        latch_all(tab)
+      }
+    }
+
+    is_found = tab.is_visible("This is the first beat on which all your wheels strike.")
+    expect tab.value("Midnight is beat") == if is_found { text_of(tab, ".position b") } else { "" }
+    expect (tab.count(css(".aligned")) == 1) == is_found
+  }
 }
 
 test "a wrong call sounds its beat, says what struck, and costs a star" {

@@ -10,7 +10,7 @@ import ../state/session
 pub view Crank() {
   live stride = session.bench.stride().with_commas()
 
-  <div class="crank" class.aligned={prediction(session.bench) is not none}>
+  <div class="crank" class.aligned={prediction(session.bench, session.game.clues()) is not none}>
     <p class="position" role="status">"Bench at beat " <b>{session.bench.beat.with_commas()}</b></p>
     <button
       class="ghost icon"
