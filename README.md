@@ -13,7 +13,7 @@ It's written in Stet, whose pages are experimental, and has only been tried in C
 
 1. **Listen** from any beat up to 999,999,999,999. A stretch with a new beat in it burns a candle. The page counts the sets of wheels that still fit, so you know when you've heard enough.
 2. **Build** rival wheels, by picking two beats or by setting a lap on the bench. Play them alone or against the tower, and see which strikes they explain.
-3. **Crank** the bench, and latch each wheel as it strikes. The crank then stops only on that wheel's strikes, so its strides grow. That's the Chinese remainder theorem, done by hand.
+3. **Crank** the bench, and latch each wheel as it strikes. The crank then stops only on that wheel's strikes, so its strides grow. That's the Chinese remainder theorem, done by hand. While a bench that could be the tower's is latched on its own midnight, it fills in your call.
 4. **Call midnight.** You have three calls. A wrong one sounds that beat. A call isn't counted if its beat is 60 or less, was called before, or was heard with a wheel silent. There's a star for finding it, one for doing so on the first call, and one for keeping within par.
 
 The page tells you the rules that every tower keeps: its laps all differ, and its midnight always comes, after beat 60. It never encourages a full bench that breaks one. If such a bench matches what you've heard, the notebook names the first rule that it breaks, and the line under the crank warns you too. They also warn of wheels whose midnight you've already called. The crank still turns, but it doesn't light up or fill in your call. What the page says of a bench depends only on what you've heard and been told, so wheels that aren't the tower's may still be encouraged.
@@ -42,7 +42,8 @@ These hold for every call that returns. They're about the plain functions in rul
 
 **The bench**
 - The clues that a bench is judged by are true, and cover every beat that's been heard or wrongly called, and no other. A bench matches if and only if it has the tower's strength on each of them.
-- A bench is judged worth cranking only if it's full and its mounted wheels keep the rules of every tower. While the game is on, such a bench is judged so if and only if the game would have gone the same way in a tower of those wheels. It offers the crank's beat as a call if and only if it's fully latched and keeps those rules, whether or not it matches.
+- A bench is judged worth cranking only if it's full and its mounted wheels keep the rules of every tower. While the game is on, such a bench is judged so if and only if the game would have gone the same way in a tower of those wheels.
+- The bench offers the crank's beat as a call if and only if it's worth cranking and fully latched, and its wheels first meet there. So an offer would win in a tower that the player can't rule out.
 - When wheels are refused, the reason is the first that applies of a repeated lap, never meeting, and meeting by beat 60, and the beat that's given is their first meeting.
 - A beat has one mark for each of the tower's strikes, besides the bench's extras. The unexplained and the extra marks are exactly the strikes that the bench has too few and too many, and a mark only names a rival that strikes there.
 - A latched wheel is always striking where the crank stands. A turn goes to the nearest beat in its direction on which all the latched wheels strike, or stays if there's none, and changes no wheel or latch. Turning back undoes it.

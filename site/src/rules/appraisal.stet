@@ -55,7 +55,8 @@ pub fn prediction(bench: Bench, clues: [Clue]) -> Beat? {
     beat == bench.beat and beat > 60 and all_strike(bench.wheels(), beat)
   }
 
-  if bench.is_fully_latched() and flaw_in(bench.wheels()) is none { bench.beat } else { none }
+  if not bench.is_fully_latched() or bench.previous_stop() is not none { return none }
+  if appraise(bench, clues) == :plausible { bench.beat } else { none }
 }
 
 // For all that the player knows, a call that's offered would win. With the true wheels, it does.

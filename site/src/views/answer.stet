@@ -23,13 +23,16 @@ pub view Answer() {
 
 view CallForm() {
   var beat: Beat? = none
+  var offered: Beat? = none
   var ruled_out: Beat? = none
   live prediction = appraisal.prediction(session.bench, session.game.clues())
 
+  // An offer leaves the form when the bench no longer makes it. What the player typed stays.
   task copy_prediction {
     restart on @prediction
 
-    if @prediction is not none { @beat = @prediction }
+    if @prediction is not none or @beat == @offered { @beat = @prediction }
+    @offered = @prediction
   }
 
   fn call() {

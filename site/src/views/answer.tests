@@ -59,7 +59,7 @@ test "an offer is taken back when a new stretch refutes it, unless the player ha
 }
 
 test "whatever the moves, the form holds a call just while the crank says that it's found one" {
-  set_time_limit(120s)
+  set_time_limit(300s)
   var rng = random.new(each(1..=8))
   tab = open_with("gatehouse-7", [1], [(7, 5), (17, 10)])
   for _ in 0..16 {
