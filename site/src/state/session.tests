@@ -34,6 +34,15 @@ test "a save that a player already has opens as the same games" {
   expect text_of(tab, ".ending h3") == "Midnight, on beat 74!"
 }
 
+test "a damaged record doesn't cost the other towers their games" {
+  tab = open_blank_tab()
+  tab.store(:local, "chime-tower-journal", earlier_save.replace(`"lap":9`, `"lap":0`))
+  tab.visit("/?tower=chapel-7")
+  listen(tab, 1)
+  tab.reload()
+  expect text_of(tab, "nav .stars, .stretch h4") == "★ 3 | Beats 1–12"
+}
+
 test "two tabs on one tower share its candles, and a tab on another keeps its own" {
   gatehouse = open_tab("/")
   first = open_chapel()
