@@ -1,5 +1,9 @@
+import json
+import random
 import test_tabs { BrowserTab, css, open_blank_tab, open_tab }
 import ../helpers { SilentSpeaker, build, call_midnight, listen, open_chapel, text_of }
+import ../rules/level { Level }
+import ../rules/stretch { Stretch }
 import ../sound/speaker { Speaker }
 
 with test_tabs, Speaker = SilentSpeaker {}
@@ -41,6 +45,44 @@ test "a damaged record doesn't cost the other towers their games" {
   listen(tab, 1)
   tab.reload()
   expect text_of(tab, "nav .stars, .stretch h4") == "★ 3 | Beats 1–12"
+}
+
+fn drawn_visit(level: Level, edit rng: random.Rng) -> Visit {
+  var built = Bench(level.wheel_count)
+  built.mount(rng.below(level.wheel_count), Wheel { lap: rng.between(5, 14), first: 1 })
+  built.latch_all_striking()
+  Visit {
+    puzzle: Puzzle { level, number: rng.between(2, 999_999) },
+    bench: built,
+    stretches: [Stretch { start: rng.between(1, 500) }],
+    calls: [rng.between(61, 500)],
+  }
+}
+
+// Puts junk in place of one field's value, which moves to a field that nothing reads.
+fn damaged(record: Str, edit rng: random.Rng) -> Text {
+  pieces = record.split(':').list()
+  at = rng.between(1, pieces.size - 1)
+  junk = ["-1", "1e30", `"barn"`, "[7.5]"][rng.below(4)]
+  pieces[..at].join(":") + ":{junk}," + `"was":` + pieces[at..].join(":")
+}
+
+test "whatever is damaged in a record, the others are kept exactly, and so is the old text" {
+  var rng = random.new(each(1..=40))
+  var visits = Level.all.map(level => drawn_visit(level, edit rng))
+  var records = visits.map(visit => json.encode(visit))
+  at = rng.below(visits.size)
+  records[at] = damaged(records[at], edit rng)
+  _ = visits.remove(at)
+  text = `{"visits":[` + records.join(",") + "]}"
+
+  tab = open_blank_tab()
+  tab.store(:local, "chime-tower-journal", text)
+  tab.visit("/?tower=chapel-1")
+  for number in [1, 2] { tab.click("Add wheel {number}") }
+  kept = json.decode<Journal>(tab.stored(:local, "chime-tower-journal") else "").visits
+  expect kept.size == visits.size + 1 and kept.starts_with(visits)
+  expect tab.stored_keys(:local).any(key => tab.stored(:local, key) == text)
 }
 
 test "two tabs on one tower share its candles, and a tab on another keeps its own" {
