@@ -52,9 +52,18 @@ pub data Journal { visits: List<Visit> = [] }
 
 pub Journal is Json
 
-// All the games are saved as one text, so one that couldn't be read back would lose them all.
+// All the games are saved as one text. A damaged record is left out, so as not to lose the others.
+pub fn Journal.from_text(text: Str) -> Journal? {
+  if json.try_decode<Journal>(text) is some(whole) { return whole }
+  unread = try json.try_decode<UnreadJournal>(text)
+  Journal { visits: unread.visits.filter_map(visit => json.try_decode<Visit>(visit.text())) }
+}
+
+data UnreadJournal { visits: List<json.RawJson> }
+UnreadJournal is Json
+
 pub proof fn a_journal_reads_back(journal: Journal) {
-  claim json.try_decode<Journal>(json.encode(journal)) == journal
+  claim Journal.from_text(json.encode(journal)) == journal
 }
 
 pub fn Journal.visit_to(self, puzzle: Puzzle) -> Visit {

@@ -8,7 +8,7 @@ import ../rules/journal { Journal, Visit }
 import ../rules/puzzle { Puzzle }
 import ../rules/wheel { Wheel }
 
-live saved = storage.slot("chime-tower-journal", Journal {})
+live saved = storage.slot("chime-tower-journal", Journal {}, from_text: Journal.from_text)
 pub live journal = @saved.value
 
 // This is read just once, or a move in another tab would take this one to that tab's tower.
