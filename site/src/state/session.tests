@@ -131,6 +131,15 @@ test "a move in a tab that missed a save doesn't give back a candle or a call" {
   expect text_of(tab, ".candles, .stretch h4, .calls") == left
 }
 
+test "a wheel that's added in a tab that missed a save doesn't replace one that it hasn't seen" {
+  tab = open_chapel()
+  other = open_tab("/?tower=chapel-1", browser: "other")
+  build(other, 1, 11, 8)
+  miss_what_was_saved(tab, other)
+  tab.click("Add wheel 1")
+  expect tab.value("Lap of wheel 1") == "11" and tab.value("First strike of wheel 1") == "8"
+}
+
 test "the game can be played when nothing can be saved" {
   tab = open_chapel()
   tab.set_storage_full(true)
