@@ -1,7 +1,9 @@
 import json
 import random
 import test_tabs { BrowserTab, css, open_blank_tab, open_tab }
-import ../helpers { SilentSpeaker, build, call_midnight, listen, open_chapel, text_of }
+import ../helpers {
+  SilentSpeaker, build, call_midnight, cell, listen, open_chapel, open_with, text_of,
+}
 import ../rules/level { Level }
 import ../rules/stretch { Stretch }
 import ../sound/speaker { Speaker }
@@ -138,6 +140,34 @@ test "a wheel that's added in a tab that missed a save doesn't replace one that 
   miss_what_was_saved(tab, other)
   tab.click("Add wheel 1")
   expect tab.value("Lap of wheel 1") == "11" and tab.value("First strike of wheel 1") == "8"
+}
+
+test "any move on a bench that's out of date only brings it up to date" {
+  tab = open_with("chapel-1", [1], [(4, 2)])
+  tab.click("Crank +1")
+  for beat in [5, 11, 8] { tab.click(cell(beat)) }
+  other = open_tab("/?tower=chapel-1", browser: "other")
+  listen(other, 1)
+  for number in 1..=3 { build(other, number, 10 + number, 1) }
+  miss_what_was_saved(tab, other)
+
+  moves: List<Text> = [
+    "Add wheel 3", cell(11), "Undo", "Remove wheel 1", "Lap of wheel 1, one more",
+    "First strike of wheel 2, one less", "Latch wheel 1", "Crank +1",
+  ]
+  tab.click(moves[each(0..8)])
+  expect tab.stored(:local, "chime-tower-journal") == other.stored(:local, "chime-tower-journal")
+  expect text_of(tab, ".axles .lap") == "11 | 12 | 13"
+  tab.click("Remove wheel 2")
+  expect text_of(tab, ".axles .lap") == "11 | 13"
+}
+
+test "the bench can be used when nothing more can be saved" {
+  tab = open_with("chapel-1", [], [(6, 5)])
+  tab.set_storage_full(true)
+  build(tab, 2, 11, 8)
+  for _ in 0..2 { tab.click("Crank +1") }
+  expect text_of(tab, ".axles .lap, .position") == "6 | 11 | Bench at beat 3"
 }
 
 test "the game can be played when nothing can be saved" {
