@@ -32,10 +32,12 @@ pub fn change_game<R: Owned>(change: pure fn(edit Game) -> R) -> R {
   })
 }
 
+// A move is meant for the bench that's shown, so it's dropped if another tab has changed that.
 pub fn change_bench(change: pure fn(edit Bench)) {
-  open = @puzzle
+  (open, shown) = (@puzzle, @bench)
   @saved.change(it => {
     newest = it.visit_to(open)
+    if newest.bench != shown { return }
     var changed = copy newest.bench
     change(edit changed)
     it.write(Visit { ..newest, bench: changed })
