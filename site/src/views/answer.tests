@@ -1,5 +1,5 @@
 import random
-import test_tabs { css, open_tab, wait }
+import test_tabs { css, open_blank_tab, open_tab, wait }
 import ../helpers {
   SilentSpeaker, call_midnight, latch_all, listen, open_chapel, open_with, sounded, text_of,
 }
@@ -109,6 +109,15 @@ test "a large beat can be typed as the page writes it" {
   tab.type("Midnight is beat", "1,924,502")
   tab.press("enter")
   expect text_of(tab, ".ending h3") == "Midnight, on beat 1,924,502!"
+}
+
+test "a beat can be typed as the page writes it in a German browser too" {
+  tab = open_blank_tab()
+  tab.set_language("de")
+  tab.visit("/?tower=abbey-1")
+  tab.type("Midnight is beat", "47,370")
+  tab.press("enter")
+  expect text_of(tab, ".ending h3") == "Midnight, on beat 47,370!"
 }
 
 test "three wrong calls end the game, and what was heard can still be replayed" {
