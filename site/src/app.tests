@@ -1,4 +1,5 @@
-import test_tabs { css, open_tab }
+import random
+import test_tabs { css, open_blank_tab, open_tab, wait }
 import ./helpers {
   SilentSpeaker, build, call_midnight, cell, listen, open_chapel, open_with, text_of,
 }
@@ -34,4 +35,26 @@ test "a random series of clicks, keys and reloads doesn't break the page" {
   listen(tab, 1)
   build(tab, 1, 6, 5)
   tab.run_random_steps(120)
+}
+
+test "each field reads a beat of any size, with its commas or without, in any language" {
+  set_time_limit(120s)
+  languages = ["en", "de", "fr", "pt-BR", "de-CH", "hi", "ar-EG"]
+  seed = each(0..7)
+  var rng = random.new(seed)
+  tab = open_blank_tab()
+  tab.set_language(languages[seed])
+  tab.visit("/?tower=cathedral-1")
+  for has_commas in [true, false] {
+    beat = rng.between(1000, 10.pow(rng.between(4, 12)) - 1)
+    typed = if has_commas { beat.with_commas() } else { "{beat}" }
+    for field in ["Midnight is beat", "From beat"] {
+      tab.type(field, typed)
+      tab.press("enter")
+      wait(1s)
+    }
+
+    expect text_of(tab, ".stretch h4").contains("Beats {beat.with_commas()}–")
+    expect text_of(tab, ".miss").contains("On beat {beat.with_commas()}, ")
+  }
 }
