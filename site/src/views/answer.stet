@@ -4,6 +4,7 @@ import widgets/dialog
 import ../rules/appraisal
 import ../rules/stretch { Beat }
 import ../rules/tower { Clue, quiet_beats }
+import ../rules/typed_beat { TypedBeat }
 import ../state/moves
 import ../state/session
 
@@ -22,7 +23,7 @@ pub view Answer() {
 }
 
 view CallForm() {
-  var beat: Beat? = none
+  var entry: TypedBeat? = none
   var offered: Beat? = none
   var ruled_out: Beat? = none
   live prediction = appraisal.prediction(session.bench, session.game.clues())
@@ -31,23 +32,28 @@ view CallForm() {
   task copy_prediction {
     restart on @prediction
 
-    if @prediction is not none or @beat == @offered { @beat = @prediction }
+    if @prediction is not none or @entry?.beat == @offered {
+      @entry = @prediction.map(beat => TypedBeat { beat })
+    }
+
     @offered = @prediction
   }
 
   fn call() {
-    chosen = @beat else return
+    chosen = @entry?.beat else return
     if moves.call(chosen) == :ruled_out { @ruled_out = chosen }
   }
 
   <form on.submit={call()}>
     <label>
       "Midnight is beat"
-      <input inputmode="numeric" autocomplete="off" required value={edit @beat}/>
+      <input inputmode="numeric" autocomplete="off" required value={edit @entry}/>
     </label>
-    <button class.primary={@beat is not none}><Icon name={icons.bell_ring}/>"Call midnight"</button>
+    <button class.primary={@entry is not none}>
+      <Icon name={icons.bell_ring}/>"Call midnight"
+    </button>
   </form>
-  if @ruled_out is some(known) and @beat == known {
+  if @ruled_out is some(known) and @entry?.beat == known {
     <p class="spared hint" role="status">
       if known <= quiet_beats {
         "Midnight always comes after beat {quiet_beats}. "

@@ -2,6 +2,7 @@
 import icons { Icon }
 import ../rules/stretch { Beat, Stretch }
 import ../rules/suspects { count_suspects }
+import ../rules/typed_beat { TypedBeat }
 import ../state/moves
 import ../state/playback
 import ../state/session
@@ -34,8 +35,8 @@ view Candles() {
 }
 
 view JumpForm() {
-  var start: Beat? = session.game.first_unheard_beat()
-  live stretch = @start.map(start => Stretch { start })
+  var start: TypedBeat? = TypedBeat { beat: session.game.first_unheard_beat() }
+  live stretch = @start.map(typed => Stretch { start: typed.beat })
   live is_free = @stretch is some(stretch) and session.game.is_free(stretch)
   live is_affordable = @is_free or session.game.candles_left() > 0
 
@@ -47,7 +48,9 @@ view JumpForm() {
   fn listen() {
     chosen = @stretch else return
     if @is_too_soon { return }
-    if moves.listen(chosen) == :fresh { @start = Beat.of(chosen.last() + 1) }
+    if moves.listen(chosen) == :fresh {
+      @start = Beat.of(chosen.last() + 1).map(beat => TypedBeat { beat })
+    }
   }
 
   <form class="jump" on.submit={listen()}>
