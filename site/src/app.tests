@@ -18,6 +18,23 @@ test "the largest tower fits a phone, a tablet and a small laptop" {
   expect not tab.overflows_horizontally(css("html, .panel"))
 }
 
+test "no words stick out above or below their panel" {
+  set_time_limit(300s)
+  tab = open_with("cathedral-1", [1], [(31, 22)])
+  call_midnight(tab, 100)
+  for width in [320, 340, 390, 870] {
+    tab.resize(width, 800)
+    expect not tab.overflows_horizontally(css("html"))
+    for title in ["listening", "bench", "answer"] {
+      selector = "[aria-labelledby={title}-title]"
+      panel = tab.bounding_box(css(selector))
+      for words in tab.bounding_boxes(css("{selector} :is(h3, h4, p, label, button)")) {
+        expect panel.y <= words.y and words.y + words.height <= panel.y + panel.height
+      }
+    }
+  }
+}
+
 test "the notebook's longest sentence fits beside Undo, and doesn't move the beats" {
   set_time_limit(300s)
   tab = open_with("gatehouse-4", [1], [(8, 5)])
