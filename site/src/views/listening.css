@@ -5,9 +5,10 @@
   height: 32px;
   line-height: 1.2;
   text-align: right;
-  white-space: nowrap;
 }
 
+/* Stet's look lets every paragraph wrap, whatever its parent says. */
+.candles, .par { white-space: nowrap; }
 .candles { color: var(--foreground); }
 .par { font-size: 0.72rem; }
 
