@@ -32,7 +32,7 @@ These hold for every call that returns. They're about the plain functions in rul
 **The secret**
 - Until a game is over, it gives out neither its tower nor the strength of a beat that hasn't been heard or called.
 - Take two towers of one level that have sounded the same, after the same moves. Until the end, their games give the same answer to every question that the page can ask. Listening tells them apart only by that stretch, and a wrong call only by that beat. A call is spared in both or in neither.
-- The compiler sees to it that no view reads a game's tower, deals it again or plays on a copy. The proof lists today's questions, so add any new one to rules/secrecy.stet. It doesn't cover state/session.stet, which deals the tower, or how long anything takes. Anyone who runs the page's code can deal the tower for themselves.
+- The compiler sees to it that no view reads a game's tower, deals it again, plays on a copy or compares it with a game in a guessed tower. Nor can a view ask a new question until it's listed in package.stet, so add it to the proof in rules/secrecy.stet first. The proof doesn't cover state/session.stet, state/moves.stet or rules/journal.stet, which deal, change and rebuild games, or how long anything takes. Anyone who runs the page's code can deal the tower for themselves.
 
 **Candles and calls**
 - Replaying a stretch is always allowed and changes nothing, even with no candles or after the end. A new stretch costs exactly one candle, and is refused only if there are none or the game is over.

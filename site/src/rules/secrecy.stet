@@ -1,6 +1,7 @@
 // Proves that a game gives away nothing of its tower before the end. None of this runs.
 //
-// The page can reach the tower only through a Game's public methods, so a new one belongs here.
+// The page can reach the tower only through the methods that package.stet lists, so cover a new one
+// here before listing it there.
 part of game
 
 // Two games that are still on, in which the player has done, heard and been told the same things.
