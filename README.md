@@ -71,6 +71,12 @@ These hold for every call that returns. They're about the plain functions in rul
 - Each beat's strength can be read back from the loudness of the samples, and six wheels don't clip. The sound has been measured, but nobody has judged it by ear.
 - Which of the striking rivals gets which mark, which star is which, and all that the page draws, says and sends to the speaker, including after reloads, in two tabs, with a full or damaged store, and at a phone's width.
 
+## Open questions
+
+- **Should a call be spared if every wheel is known to strike on an earlier beat?** It can't be midnight, but today it costs a call. In Chapel No. 3, call 774 and then 1,684.
+- **Should the crank say "Listen further to catch the rest" when that's no help?** It says so for any matching bench that's short of a wheel, even with no candles, or beside "You've heard enough", where listening may cost the star for par. It could say that the rest are silent on the beats heard. In Chapel No. 8, listen from 1 and 100, and build laps of 8 and 12 that strike on beat 10.
+- **Should each tower have a save of its own?** Today they share one text. So one of two tabs' moves in the same few milliseconds is lost, and a browser that's killed may lose its last minute. Stet's `storage.records` would outlast a crash and keep the towers apart, but every player's save would have to move.
+
 ## The code
 
 In site/src, rules/ has the game as plain functions with their claims, sound/ has the synthesizer, state/ has the vars, and views/ draws them. Saves and links name a tower only by its level and number, so don't change what rules/puzzle.stet deals.

@@ -130,7 +130,8 @@ pub fn Game.listen(edit self, stretch: Stretch) -> Hearing {
   :fresh
 }
 
-// A call is `ruled_out`, and isn't counted, if the player already knew that it was wrong.
+// A call is `ruled_out`, and isn't counted, if it's too early, was made before or was heard to
+// miss.
 pub type Verdict = midnight | wrong | ruled_out | too_late
 
 pub fn Game.call(edit self, beat: Beat) -> Verdict {
