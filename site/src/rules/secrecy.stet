@@ -38,7 +38,6 @@ pub proof fn no_question_tells_them_apart(
   claim a.clues_in(stretch) == b.clues_in(stretch)
   claim a.wrong_calls() == b.wrong_calls()
   claim a.clues() == b.clues() by {
-    prove every heard in a.stretches { identical(a.tower.hear(heard), b.tower.hear(heard)) }
     flat_map_same(
       a.stretches,
       heard => a.tower.hear(heard),
