@@ -56,7 +56,7 @@ These hold for every call that returns. They're about the plain functions in rul
 ## What's checked as it runs
 
 - Each deal counts the sets of wheels that fit the first stretches, up to par, and deals again unless there's just one. The count itself is only tested.
-- A save is checked as it's read. A tower whose record is damaged starts afresh, and the others are kept. If the text isn't a JSON list of records at all, every tower starts afresh. Either way, the browser keeps the old text under another key.
+- A save is checked as it's read. A tower whose record is damaged starts afresh, and the others are kept. If the text isn't a JSON list of records at all, every tower starts afresh. Either way, the browser keeps the old text under another key, if there's room.
 
 ## What's only tested
 

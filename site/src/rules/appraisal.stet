@@ -1,4 +1,4 @@
-// Decides when the page may encourage a bench. Nothing here is given the tower, so it can't let
+// Decides when the page may encourage a bench. No code here is given the tower, so it can't let
 // slip more than the player has heard and been told.
 import ./bench { Bench }
 import ./game { Game }
