@@ -40,6 +40,15 @@ test "a save that a player already has opens as the same games" {
   expect text_of(tab, ".ending h3") == "Midnight, on beat 74!"
 }
 
+test "a saved call stays paid for, even if it would be spared today" {
+  tab = open_chapel()
+  call_midnight(tab, 635)
+  text = tab.stored(:local, "chime-tower-journal") else panic("nothing was saved")
+  tab.store(:local, "chime-tower-journal", text.replace("[635]", "[635,1097]"))
+  tab.reload()
+  expect text_of(tab, ".calls") == "1 call left" and tab.count(css(".miss")) == 2
+}
+
 test "a damaged record doesn't cost the other towers their games" {
   tab = open_blank_tab()
   tab.store(:local, "chime-tower-journal", earlier_save.replace(`"lap":9`, `"lap":0`))

@@ -1,5 +1,5 @@
 import random
-import test_tabs { css, open_blank_tab, open_tab, wait }
+import test_tabs { BrowserTab, css, open_blank_tab, open_tab, wait }
 import ../helpers {
   SilentSpeaker, call_midnight, latch_all, listen, open_chapel, open_with, sounded, text_of,
 }
@@ -102,6 +102,81 @@ test "a repeated call, an early one and an empty one aren't counted" {
   call_midnight(tab, 47)
   expect text_of(tab, ".spared").starts_with("Midnight always comes after beat 60.")
   expect text_of(tab, ".calls") == "2 calls left"
+}
+
+fn no_later_than(beat: Str) -> Text {
+  "Every wheel struck on beat {beat}, so midnight can't be later. That call wasn't counted."
+}
+
+fn already_heard(beat: Str) -> Text {
+  "You've already heard that beat {beat} isn't midnight. That call wasn't counted."
+}
+
+// Returns what the page says of a call that has to cost nothing, sound nothing and be no clue.
+fn spare(tab: BrowserTab, beat: Int) -> Text {
+  (before, sounds) = (text_of(tab, ".calls, .miss, .suspects"), Speaker.play.calls.size)
+  call_midnight(tab, beat)
+  expect text_of(tab, ".calls, .miss, .suspects") == before and Speaker.play.calls.size == sounds
+  text_of(tab, ".spared")
+}
+
+test "a call is spared if it's later than a wrong call on which every wheel struck" {
+  tab = open_chapel()
+  call_midnight(tab, 635)
+  expect spare(tab, 1097) == no_later_than("635")
+  tab.reload()
+  expect spare(tab, 1097) == no_later_than("635")
+  expect text_of(tab, ".calls, .miss")
+    == "2 calls left | Every wheel struck on beat 635, but not for the first time."
+}
+
+test "a call is spared if it's later than a full strike in a stretch, which may itself win" {
+  tab = open_with("chapel-1", [170], [])
+  expect spare(tab, 635) == no_later_than("173")
+  expect text_of(tab, ".suspects, .calls")
+    == "9 sets of wheels fit what you've heard. | 3 calls left"
+  call_midnight(tab, 173)
+  expect tab.count(css(".earned")) == 3
+}
+
+test "a spared call names the earliest full strike, unless its own beat was heard to miss" {
+  tab = open_with("chapel-1", [1092, 630], [])
+  for beat in [2000, 1097] { expect spare(tab, beat) == no_later_than("635") }
+  expect spare(tab, 636) == already_heard("636")
+  call_midnight(tab, 635)
+  expect text_of(tab, ".calls, .spared") == "2 calls left"
+  call_midnight(tab, 629)
+  expect text_of(tab, ".calls, .spared") == "1 call left"
+}
+
+test "an earlier full strike takes over from a later one, and a repeated call is still a repeat" {
+  tab = open_chapel()
+  call_midnight(tab, 1097)
+  expect spare(tab, 1098) == no_later_than("1,097")
+  call_midnight(tab, 635)
+  expect text_of(tab, ".calls") == "1 call left"
+  expect spare(tab, 1098) == no_later_than("635")
+  expect spare(tab, 1097) == already_heard("1,097")
+  call_midnight(tab, 173)
+  expect tab.count(css(".earned")) == 2
+}
+
+test "the reason that's shown for a spared call keeps up with what's heard after it" {
+  tab = open_with("chapel-1", [1092], [])
+  expect spare(tab, 2000) == no_later_than("1,097")
+  listen(tab, 630)
+  expect text_of(tab, ".spared") == no_later_than("635")
+  listen(tab, 2000)
+  expect text_of(tab, ".spared") == already_heard("2,000")
+}
+
+test "a call that only reasoning about laps rules out still costs one" {
+  tab = open_with("chapel-1", [1, 13], [])
+  expect text_of(tab, ".suspects") == "Only one set of wheels fits. You've heard enough."
+  call_midnight(tab, 200)
+  expect text_of(tab, ".calls, .spared") == "2 calls left"
+  call_midnight(tab, 635)
+  expect text_of(tab, ".calls, .spared") == "1 call left"
 }
 
 test "a large beat can be typed as the page writes it" {
