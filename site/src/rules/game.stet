@@ -143,14 +143,14 @@ pub fn Game.call(edit self, beat: Beat) -> Verdict {
   claim identical(self, Game { ..old self, calls: @calls })
 
   // Just these calls are spared. Any other that's made in time costs exactly one.
-  spec was_heard_to_miss = old @has_heard(beat)
-    and any wheel in old @tower.wheels { not wheel.strikes(beat) }
-  spec is_spared = beat <= 60 or old @calls.has(beat) or was_heard_to_miss
   claim (result == :too_late) == old @is_over()
-  claim (result == :ruled_out) == (is_spared and not old @is_over())
+  claim (result == :ruled_out) == old (not @is_over() and not @leaves_open(beat))
   claim if result is :midnight | :wrong {
     @calls == old @calls + [beat] and @calls_left() == old @calls_left() - 1
   }
+
+  // The true midnight is never spared, and wins while the game is on.
+  claim if beat == old @tower.midnight and not old @is_over() { result == :midnight }
 
   // Nobody pays twice for one beat, or loses with a call in hand.
   claim if old @calls.has(beat) { @calls_left() == old @calls_left() }
@@ -160,6 +160,16 @@ pub fn Game.call(edit self, beat: Beat) -> Verdict {
   if @rules_out(beat) { return :ruled_out }
   @calls.push(beat)
   if beat == @tower.midnight { :midnight } else { :wrong }
+}
+
+// Midnight is after beat 60, every wheel strikes on it, and they never all strike earlier. A beat
+// is open if it hasn't been called, and no strength that the page can show goes against that.
+spec fn Game.leaves_open(self, beat: Beat) -> Bool {
+  beat > 60 and not @calls.has(beat) and every heard in 1..=beat {
+    if @known_strength(heard) is some(strikes) {
+      (strikes == @tower.wheels.size) == (heard == beat)
+    }
+  }
 }
 
 fn Game.rules_out(self, beat: Beat) -> Bool {
