@@ -14,7 +14,9 @@ It's written in Stet, whose pages are experimental, and has only been tried in C
 1. **Listen** from any beat up to 999,999,999,999. A stretch with a new beat in it burns a candle. The page counts the sets of wheels that still fit, so you know when you've heard enough.
 2. **Build** rival wheels, by picking two beats or by setting a lap on the bench. Play them alone or against the tower, and see which strikes they explain.
 3. **Crank** the bench, and latch each wheel as it strikes. The crank then stops only on that wheel's strikes, so its strides grow. That's the Chinese remainder theorem, done by hand. While a bench that could be the tower's is latched on its own midnight, it fills in your call.
-4. **Call midnight.** You have three calls. A wrong one sounds that beat. A call isn't counted if its beat is 60 or less, was called before, or was heard with a wheel silent. There's a star for finding it, one for doing so on the first call, and one for keeping within par.
+4. **Call midnight.** You have three calls. A wrong one sounds that beat. There's a star for finding it, one for doing so on the first call, and one for keeping within par.
+
+A call is *spared*, and so costs nothing, sounds nothing and is no clue, if its beat is 60 or less, was called before, was heard with a wheel silent, or is later than a beat on which you've heard every wheel strike, in a stretch or by a wrong call. The page gives the first of these reasons that applies, and for the last it names the earliest such beat that you've heard so far. A call that only reasoning about laps rules out still costs one, even when just one set fits. A call that's paid for in a save stays paid.
 
 The page tells you the rules that every tower keeps: its laps all differ, and its midnight always comes, after beat 60. It never encourages a full bench that breaks one. If such a bench matches what you've heard, the notebook names the first rule that it breaks, and the line under the crank warns you too. They also warn of wheels whose midnight you've already called. The crank still turns, but it doesn't light up or fill in your call. What the page says of a bench depends only on what you've heard and been told, so wheels that aren't the tower's may still be encouraged.
 
@@ -31,12 +33,13 @@ These hold for every call that returns. They're about the plain functions in rul
 
 **The secret**
 - Until a game is over, it gives out neither its tower nor the strength of a beat that hasn't been heard or called.
-- Take two towers of one level that have sounded the same, after the same moves. Until the end, their games give the same answer to every question that the page can ask. Listening tells them apart only by that stretch, and a wrong call only by that beat. A call is spared in both or in neither.
+- Take two towers of one level that have sounded the same, after the same moves. Until the end, their games give the same answer to every question that the page can ask. Listening tells them apart only by that stretch, and a wrong call only by that beat. A call is spared in both for the same reason, or in neither.
 - The compiler sees to it that no view reads a game's tower, deals it again, plays on a copy or compares it with a game in a guessed tower. Nor can a view ask a new question until it's listed in package.stet, so add it to the proof in rules/secrecy.stet first. The proof doesn't cover state/session.stet, state/moves.stet or rules/journal.stet, which deal, change and rebuild games, or how long anything takes. Anyone who runs the page's code can deal the tower for themselves.
 
 **Candles and calls**
 - Replaying a stretch is always allowed and changes nothing, even with no candles or after the end. A new stretch costs exactly one candle, and is refused only if there are none or the game is over.
-- While the game is on, a call wins if and only if it names the first beat on which every wheel strikes. It's spared if and only if its beat is 60 or less, was called before, or was heard with a wheel silent. Any other costs exactly one call, and no candle.
+- While the game is on, a call wins if and only if it names the first beat on which every wheel strikes. So the true midnight is never spared. A call is spared if and only if one of the four reasons above applies, and then changes nothing. Any other costs exactly one call, and no candle.
+- The reason for sparing a call is the first that applies, and a full strike that it names is the earliest that's been heard.
 - A game is over just when it's won, given up or three calls are spent. No move changes it after that, or ever takes back a candle or a call.
 - A win has one star, another for the first call, and another for keeping within par. Any other game has none.
 
@@ -73,7 +76,6 @@ These hold for every call that returns. They're about the plain functions in rul
 
 ## Open questions
 
-- **Should a call be spared if every wheel is known to strike on an earlier beat?** It can't be midnight, but today it costs a call. In Chapel No. 3, call 774 and then 1,684.
 - **Should the crank say "Listen further to catch the rest" when that's no help?** It says so for any matching bench that's short of a wheel, even with no candles, or beside "You've heard enough", where listening may cost the star for par. It could say that the rest are silent on the beats heard. In Chapel No. 8, listen from 1 and 100, and build laps of 8 and 12 that strike on beat 10.
 - **Should each tower have a save of its own?** Today they share one text. So one of two tabs' moves in the same few milliseconds is lost, and a browser that's killed may lose its last minute. Stet's `storage.records` would outlast a crash and keep the towers apart, but every player's save would have to move.
 

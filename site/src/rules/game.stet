@@ -130,8 +130,7 @@ pub fn Game.listen(edit self, stretch: Stretch) -> Hearing {
   :fresh
 }
 
-// A call is `ruled_out`, and isn't counted, if it's too early, was made before or was heard to
-// miss.
+// A call is `ruled_out`, and isn't counted, if there's a reason to spare it.
 pub type Verdict = midnight | wrong | ruled_out | too_late
 
 pub fn Game.call(edit self, beat: Beat) -> Verdict {
@@ -157,7 +156,7 @@ pub fn Game.call(edit self, beat: Beat) -> Verdict {
   claim if result == :wrong { @is_over() == (old @calls_left() == 1) }
 
   if @is_over() { return :too_late }
-  if @rules_out(beat) { return :ruled_out }
+  if @reason_to_spare(beat) is not none { return :ruled_out }
   @calls.push(beat)
   if beat == @tower.midnight { :midnight } else { :wrong }
 }
@@ -172,10 +171,33 @@ spec fn Game.leaves_open(self, beat: Beat) -> Bool {
   }
 }
 
-fn Game.rules_out(self, beat: Beat) -> Bool {
-  beat <= quiet_beats
-    or @calls.has(beat)
-    or (@has_heard(beat) and not all_strike(@tower.wheels, beat))
+pub type Reason = too_early | heard_to_miss | after_full_strike(beat: Size)
+
+// The first of the reasons that shows this beat not to be midnight.
+pub fn Game.reason_to_spare(self, beat: Beat) -> Reason? {
+  spec has_missed = @calls.has(beat)
+    or (@has_heard(beat) and any wheel in @tower.wheels { not wheel.strikes(beat) })
+  claim if not @is_over() { (result is none) == @leaves_open(beat) }
+  claim (result is some(:too_early)) == (beat <= 60)
+  claim (result is some(:heard_to_miss)) == (beat > 60 and has_missed)
+  claim if result is some(:after_full_strike(full)) {
+    full < beat
+      and @heard_all_strike(full)
+      and every earlier in 1..full { not @heard_all_strike(earlier) }
+  }
+
+  if beat <= quiet_beats { return :too_early }
+  if @calls.has(beat) or (@has_heard(beat) and not all_strike(@tower.wheels, beat)) {
+    return :heard_to_miss
+  }
+
+  full_strikes = @clues().filter(clue => clue.strength == @tower.wheels.size)
+  earliest = try full_strikes.map(clue => clue.beat).min()
+  if earliest < beat { :after_full_strike(earliest) } else { none }
+}
+
+spec fn Game.heard_all_strike(self, beat: Size) -> Bool {
+  (@has_heard(beat) or @was_miscalled(beat)) and all_strike(@tower.wheels, beat)
 }
 
 pub fn Game.give_up(edit self) {

@@ -30,6 +30,7 @@ pub proof fn no_question_tells_them_apart(
   b: Game,
   stretch: Stretch,
   beat: Size,
+  call: Beat,
   star: Star,
 ) {
   require are_alike(a, b)
@@ -47,6 +48,7 @@ pub proof fn no_question_tells_them_apart(
   }
 
   claim a.has_heard(beat) == b.has_heard(beat) and a.is_free(stretch) == b.is_free(stretch)
+  claim a.reason_to_spare(call) == b.reason_to_spare(call)
   claim a.first_unheard_beat() == b.first_unheard_beat()
   claim a.candles_left() == b.candles_left() and a.calls_left() == b.calls_left()
   claim a.is_won() == b.is_won()

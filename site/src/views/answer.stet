@@ -2,6 +2,7 @@
 import icons { Icon }
 import widgets/dialog
 import ../rules/appraisal
+import ../rules/game { Reason }
 import ../rules/stretch { Beat }
 import ../rules/tower { Clue, quiet_beats }
 import ../rules/typed_beat { TypedBeat }
@@ -53,15 +54,21 @@ view CallForm() {
       <Icon name={icons.bell_ring}/>"Call midnight"
     </button>
   </form>
-  if @ruled_out is some(known) and @entry?.beat == known {
+  if @ruled_out is some(known)
+      and @entry?.beat == known
+      and session.game.reason_to_spare(known) is some(reason) {
     <p class="spared hint" role="status">
-      if known <= quiet_beats {
-        "Midnight always comes after beat {quiet_beats}. "
-      } else {
-        "You've already heard that beat {known.with_commas()} isn't midnight. "
-      }
-      "That call wasn't counted."
+      "{explain_sparing(known, reason)} That call wasn't counted."
     </p>
+  }
+}
+
+fn explain_sparing(beat: Beat, reason: Reason) -> Text {
+  match reason {
+    :too_early => "Midnight always comes after beat {quiet_beats}."
+    :heard_to_miss => "You've already heard that beat {beat.with_commas()} isn't midnight."
+    :after_full_strike(full) =>
+      "Every wheel struck on beat {full.with_commas()}, so midnight can't be later."
   }
 }
 
