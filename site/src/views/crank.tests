@@ -1,5 +1,7 @@
-import test_tabs { BrowserTab }
-import ../helpers { SilentSpeaker, build, listen, open_chapel, sounded, text_of }
+import test_tabs { BrowserTab, css }
+import ../helpers {
+  SilentSpeaker, build, call_midnight, listen, open_chapel, open_with, sounded, text_of,
+}
 import ../sound/speaker { Speaker }
 
 with test_tabs, Speaker = SilentSpeaker {}
@@ -62,4 +64,43 @@ test "the crank warns of a bench that doesn't match the tower, or is short of a 
   expect text_of(tab, ".crank-hint").contains("has more wheels than this")
   build(tab, 3, 14, 5)
   expect text_of(tab, ".crank-hint").contains("Crank until a wheel strikes")
+}
+
+const listen_further = "The tower has more wheels than this. Listen further to catch the rest."
+
+const rest_are_silent = "The tower has more wheels than this. "
+  + "If yours are right, the rest are silent on every beat you've heard."
+
+test "the crank stops advising a listen once enough has been heard" {
+  tab = open_with("chapel-8", [1], [(8, 2), (12, 10)])
+  expect text_of(tab, ".suspects") == "32 sets of wheels fit what you've heard."
+  expect text_of(tab, ".crank-hint") == listen_further
+  listen(tab, 100)
+  expect text_of(tab, ".suspects") == "Only one set of wheels fits. You've heard enough."
+  expect text_of(tab, ".crank-hint") == rest_are_silent
+  build(tab, 3, 14, 14)
+  call_midnight(tab, 154)
+  expect tab.count(css(".earned")) == 3
+}
+
+fn down_to_the_last_candle() -> BrowserTab {
+  tab = open_with("gatehouse-4", [6, 7, 8], [(5, 3)])
+  expect text_of(tab, ".candles") == "1 candle left"
+  expect text_of(tab, ".crank-hint") == listen_further
+  tab
+}
+
+test "the crank stops advising a listen once the candles are gone" {
+  tab = down_to_the_last_candle()
+  listen(tab, 9)
+  expect text_of(tab, ".candles, .suspects")
+    == "0 candles left | 4 sets of wheels fit what you've heard."
+  expect text_of(tab, ".crank-hint") == rest_are_silent
+}
+
+test "the crank stops advising a listen once the game is over" {
+  tab = down_to_the_last_candle()
+  tab.click("Give up")
+  tab.click("Show the wheels")
+  expect text_of(tab, ".crank-hint") == rest_are_silent
 }
