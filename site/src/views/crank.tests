@@ -1,7 +1,10 @@
+import random
 import test_tabs { BrowserTab, css }
 import ../helpers {
   SilentSpeaker, build, call_midnight, listen, open_chapel, open_with, sounded, text_of,
 }
+import ../rules/level { Level }
+import ../rules/puzzle { Puzzle }
 import ../sound/speaker { Speaker }
 
 with test_tabs, Speaker = SilentSpeaker {}
@@ -103,4 +106,43 @@ test "the crank stops advising a listen once the game is over" {
   tab.click("Give up")
   tab.click("Show the wheels")
   expect text_of(tab, ".crank-hint") == rest_are_silent
+}
+
+// Only a wheel with a lap of more than twelve can keep silent for a whole stretch.
+fn tower_with_a_slow_wheel(level: Level, edit rng: random.Rng) -> Puzzle {
+  loop {
+    puzzle = Puzzle { level, number: rng.between(1, 999_999) }
+    if puzzle.deal().wheels.any(wheel => wheel.lap > 12) { return puzzle }
+  }
+}
+
+// Tries a stretch that's far from any other.
+fn would_hear_more(tab: BrowserTab) -> Bool {
+  if not tab.is_visible("From beat") { return false }
+  tab.type("From beat", "999,999")
+  tab.is_enabled("Listen")
+}
+
+test "whatever the moves, the crank advises a listen just while one is allowed and still needed" {
+  set_time_limit(300s)
+  seed = each(0..12)
+  var rng = random.new(seed)
+  puzzle = tower_with_a_slow_wheel(Level.all[seed % 3], edit rng)
+  tower = puzzle.deal()
+  slow = tower.wheels.max_by(wheel => wheel.lap) else panic("a tower has wheels")
+  others = tower.wheels.filter(wheel => wheel != slow)
+  tab = open_with(puzzle.code(), [], others.map(wheel => (wheel.lap, wheel.first)))
+  loop {
+    could_help = would_hear_more(tab) and not text_of(tab, ".page").contains("You've heard enough")
+    expect text_of(tab, ".crank-hint") == if could_help { listen_further } else { rest_are_silent }
+    if not tab.is_visible("Give up") { break }
+
+    // The bench goes on matching, since the wheel that it lacks is never heard.
+    quiet_beat = slow.first + slow.lap * rng.between(5, 40) + 1
+    if would_hear_more(tab) and rng.chance(0.75) {
+      listen(tab, quiet_beat)
+    } else {
+      call_midnight(tab, if rng.chance(0.3) { tower.midnight } else { quiet_beat })
+    }
+  }
 }
