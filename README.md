@@ -20,6 +20,8 @@ A call is *spared*, and so costs nothing, sounds nothing and is no clue, if its 
 
 The page tells you the rules that every tower keeps: its laps all differ, and its midnight always comes, after beat 60. It never encourages a full bench that breaks one. If such a bench matches what you've heard, the notebook names the first rule that it breaks, and the line under the crank warns you too. They also warn of wheels whose midnight you've already called. The crank still turns, but it doesn't light up or fill in your call. What the page says of a bench depends only on what you've heard and been told, so wheels that aren't the tower's may still be encouraged.
 
+If a matching bench is short of a wheel, the crank advises listening further only while the game is on, a candle is left, and the page isn't saying that you've heard enough. Otherwise it says that, if your wheels are right, the rest are silent on every beat you've heard.
+
 Games are saved in the browser. An address such as `?tower=abbey-7` is the same tower for everyone. Press `?` for help and the keys.
 
 ## What's proved
@@ -69,6 +71,7 @@ These hold for every call that returns. They're about the plain functions in rul
 - The wheels of each level's first 1,000 towers, and of 999 more, stay as they were dealt. The page itself deals 15 chosen towers the same way, and opens a save in today's format.
 - The page's words, controls and notes are the same in a pair of towers that have sounded the same, at each level, through a game that stops just short of the last call. For the gatehouses, every element's classes, styles and labels are compared too, at two points in that game.
 - The notebook, the crank and the call form encourage a full, matching bench just when it keeps the rules, on chapel benches of every kind that are judged by trying each beat.
+- The crank advises listening just while the form would take a new stretch and the page isn't saying that you've heard enough, after every move of 12 drawn games.
 - A tab that missed another's save keeps that tab's games, and gives back no candle or call. If its bench is out of date, the first move on it only brings it up to date. A browser has no lock on its storage, so one of two saves within a few milliseconds may still be lost.
 - Both fields read a beat with its commas or without, in browsers set to seven languages.
 - Each beat's strength can be read back from the loudness of the samples, and six wheels don't clip. The sound has been measured, but nobody has judged it by ear.
@@ -76,7 +79,6 @@ These hold for every call that returns. They're about the plain functions in rul
 
 ## Open questions
 
-- **Should the crank say "Listen further to catch the rest" when that's no help?** It says so for any matching bench that's short of a wheel, even with no candles, or beside "You've heard enough", where listening may cost the star for par. It could say that the rest are silent on the beats heard. In Chapel No. 8, listen from 1 and 100, and build laps of 8 and 12 that strike on beat 10.
 - **Should each tower have a save of its own?** Today they share one text. So one of two tabs' moves in the same few milliseconds is lost, and a browser that's killed may lose its last minute. Stet's `storage.records` would outlast a crash and keep the towers apart, but every player's save would have to move.
 
 ## The code

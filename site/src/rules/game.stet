@@ -112,6 +112,8 @@ pub fn Game.known_strength(self, beat: Size) -> Int? {
   if is_known { strength(@tower.wheels, beat) } else { none }
 }
 
+pub fn Game.can_hear_more(self) -> Bool { @candles_left() > 0 and not @is_over() }
+
 pub type Hearing = replay | fresh | refused
 
 pub fn Game.listen(edit self, stretch: Stretch) -> Hearing {
@@ -119,13 +121,14 @@ pub fn Game.listen(edit self, stretch: Stretch) -> Hearing {
   claim if old @stretches.has(stretch) { result == :replay }
   claim (result == :replay) == old @is_free(stretch)
   claim (result == :fresh) == old (not @is_free(stretch) and @candles_left() > 0 and not @is_over())
+  claim (result == :refused) == old (not @is_free(stretch) and not @can_hear_more())
   claim if result != :fresh { identical(self, old self) }
   claim if result == :fresh { @stretches == old @stretches + [stretch] }
   claim identical(self, Game { ..old self, stretches: @stretches })
   claim if result == :fresh { @candles_left() == old @candles_left() - 1 }
 
   if @is_free(stretch) { return :replay }
-  if @candles_left() == 0 or @is_over() { return :refused }
+  if not @can_hear_more() { return :refused }
   @stretches.push(stretch)
   :fresh
 }

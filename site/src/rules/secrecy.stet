@@ -51,6 +51,7 @@ pub proof fn no_question_tells_them_apart(
   claim a.reason_to_spare(call) == b.reason_to_spare(call)
   claim a.first_unheard_beat() == b.first_unheard_beat()
   claim a.candles_left() == b.candles_left() and a.calls_left() == b.calls_left()
+  claim a.can_hear_more() == b.can_hear_more()
   claim a.is_won() == b.is_won()
     and a.has_earned(star) == b.has_earned(star)
     and a.stars() == b.stars()

@@ -5,6 +5,7 @@ import ../rules/bench { Bench }
 import ../rules/tower { Clue, Flaw }
 import ../rules/wheel { unison }
 import ../state/moves
+import ../state/progress
 import ../state/session
 
 pub view Crank() {
@@ -47,10 +48,18 @@ fn advice(bench: Bench, clues: [Clue]) -> Text {
   match appraise(bench, clues) {
     :mismatched =>
       "These wheels don't match what you've heard yet. Once they do, crank them to find midnight."
-    :incomplete => "The tower has more wheels than this. Listen further to catch the rest."
+    :incomplete => "The tower has more wheels than this. {finding_the_rest()}"
     :flawed(flaw) => warning(flaw)
     :miscalled(_) => "You've called these wheels' midnight, so they can't be the tower's."
     :plausible => next_step(bench)
+  }
+}
+
+fn finding_the_rest() -> Text {
+  if session.game.can_hear_more() and not progress.has_heard_enough {
+    "Listen further to catch the rest."
+  } else {
+    "If yours are right, the rest are silent on every beat you've heard."
   }
 }
 

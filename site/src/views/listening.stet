@@ -1,14 +1,12 @@
 // The panel in which the player spends candles, and reads what they've heard.
 import icons { Icon }
 import ../rules/stretch { Beat, Stretch }
-import ../rules/suspects { count_suspects }
 import ../rules/typed_beat { TypedBeat }
 import ../state/moves
 import ../state/playback
+import ../state/progress { most_suspects }
 import ../state/session
 import ./notebook { Notebook }
-
-const most_suspects = 99
 
 pub view Listening() {
   <section class="panel" aria-labelledby="listening-title">
@@ -18,7 +16,7 @@ pub view Listening() {
     </header>
     if not session.game.is_over() { <JumpForm/> }
     <Notebook/>
-    if not session.game.stretches.is_empty() and not session.game.is_over() { <Suspects/> }
+    if progress.suspects is some(count) { <Suspects count={count}/> }
   </section>
 }
 
@@ -38,7 +36,7 @@ view JumpForm() {
   var start: TypedBeat? = TypedBeat { beat: session.game.first_unheard_beat() }
   live stretch = @start.map(typed => Stretch { start: typed.beat })
   live is_free = @stretch is some(stretch) and session.game.is_free(stretch)
-  live is_affordable = @is_free or session.game.candles_left() > 0
+  live is_affordable = @is_free or session.game.can_hear_more()
 
   // The field moves on at once, so without this a double click would burn two candles.
   live is_too_soon = playback.playhead is some(now)
@@ -70,17 +68,15 @@ view JumpForm() {
   </form>
 }
 
-view Suspects() {
-  live count = count_suspects(session.game.level, session.game.clues(), most_suspects + 1)
-
-  <p class="suspects hint" class.settled={@count == 1}>
+view Suspects(count: Int) {
+  <p class="suspects hint" class.settled={progress.has_heard_enough}>
     <Icon name={icons.search}/>
-    if @count == 1 {
+    if progress.has_heard_enough {
       "Only one set of wheels fits. You've heard enough."
-    } else if @count > most_suspects {
+    } else if count > most_suspects {
       "More than {most_suspects} sets of wheels fit what you've heard."
     } else {
-      "{@count} sets of wheels fit what you've heard."
+      "{count} sets of wheels fit what you've heard."
     }
   </p>
 }
