@@ -75,3 +75,23 @@ test "each field reads a beat of any size, with its commas or without, in any la
     expect text_of(tab, ".miss").contains("On beat {beat.with_commas()}, ")
   }
 }
+
+const what_a_field_takes = "Enter a whole number from 1 to 999,999,999,999."
+
+test "a field that refuses what's typed says what it takes, and that costs nothing" {
+  tab = open_chapel()
+  (field, button) = each(("From beat", "Listen"), ("Midnight is beat", "Call midnight"))
+  tab.type(field, each("0", "47.370", "soon", "1,000,000,000,000", "+173"))
+  tab.click(button)
+  expect tab.is_visible(what_a_field_takes)
+  expect text_of(tab, ".candles, .calls") == "4 candles left | 3 calls left"
+}
+
+test "a beat may have spaces around it" {
+  tab = open_chapel()
+  tab.type("From beat", " 170")
+  tab.click("Listen")
+  tab.type("Midnight is beat", "173 ")
+  tab.click("Call midnight")
+  expect text_of(tab, ".ending h3, .stretch h4") == "Midnight, on beat 173! | Beats 170–181"
+}
