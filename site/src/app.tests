@@ -1,8 +1,10 @@
 import random
 import test_tabs { css, open_blank_tab, open_tab, wait }
+import unicode
 import ./helpers {
   SilentSpeaker, build, call_midnight, cell, listen, open_chapel, open_with, text_of,
 }
+import ./rules/typed_beat { TypedBeat }
 import ./sound/speaker { Speaker }
 
 with test_tabs, Speaker = SilentSpeaker {}
@@ -94,4 +96,41 @@ test "a beat may have spaces around it" {
   tab.type("Midnight is beat", "173 ")
   tab.click("Call midnight")
   expect text_of(tab, ".ending h3, .stretch h4") == "Midnight, on beat 173! | Beats 170–181"
+}
+
+const scraps: List<Text> = [
+  "",
+  " ",
+  "\u{a0}",
+  "0",
+  "4",
+  "٤",
+  "000",
+  ",500",
+  "999999",
+  ".",
+  "+",
+  "x",
+]
+
+// After four stretches there are no candles left.
+test "whatever is entered in either field, it says what it takes just if that's no beat" {
+  set_time_limit(300s)
+  (field, starts) = each(("Midnight is beat", 0), ("From beat", 0), ("From beat", 4))
+  var rng = random.new(starts + field.size)
+  tab = open_with("chapel-1", [1, 13, 25, 37][..starts], [])
+  saved = tab.stored(:local, "chime-tower-journal")
+  drawn = List.filled_by(24, _ => rng.sample(scraps, rng.between(2, 3)).join(""))
+  for text in scraps + drawn {
+    is_beat = TypedBeat.read(unicode.trim(text)) is not none
+    tab.type(field, text)
+    tab.press("enter")
+    expect tab.is_visible(what_a_field_takes) == not is_beat
+    if is_beat {
+      tab.store(:local, "chime-tower-journal", saved)
+      tab.reload()
+    } else {
+      expect tab.stored(:local, "chime-tower-journal") == saved
+    }
+  }
 }
