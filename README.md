@@ -18,6 +18,8 @@ It's written in Stet, whose pages are experimental, and has only been tried in C
 
 A call is *spared*, and so costs nothing, sounds nothing and is no clue, if its beat is 60 or less, was called before, was heard with a wheel silent, or is later than a beat on which you've heard every wheel strike, in a stretch or by a wrong call. The page gives the first of these reasons that applies, and for the last it names the earliest such beat that you've heard so far. A call that only reasoning about laps rules out still costs one, even when just one set fits. A call that's paid for in a save stays paid.
 
+Either field takes a whole number from 1 to 999,999,999,999, with its commas or without, and with no sign. Anything else, or nothing, costs nothing and is refused with words that give that range.
+
 The page tells you the rules that every tower keeps: its laps all differ, and its midnight always comes, after beat 60. It never encourages a full bench that breaks one. If such a bench matches what you've heard, the notebook names the first rule that it breaks, and the line under the crank warns you too. They also warn of wheels whose midnight you've already called. The crank still turns, but it doesn't light up or fill in your call. What the page says of a bench depends only on what you've heard and been told, so wheels that aren't the tower's may still be encouraged.
 
 If a matching bench is short of a wheel, the crank advises listening further only while the game is on, a candle is left, and the page isn't saying that you've heard enough. Otherwise it says that, if your wheels are right, the rest are silent on every beat you've heard.
@@ -73,7 +75,7 @@ These hold for every call that returns. They're about the plain functions in rul
 - The notebook, the crank and the call form encourage a full, matching bench just when it keeps the rules, on chapel benches of every kind that are judged by trying each beat.
 - The crank advises listening just while the form would take a new stretch and the page isn't saying that you've heard enough, after every move of 12 drawn games.
 - A tab that missed another's save keeps that tab's games, and gives back no candle or call. If its bench is out of date, the first move on it only brings it up to date. A browser has no lock on its storage, so one of two saves within a few milliseconds may still be lost.
-- Both fields read a beat with its commas or without, in browsers set to seven languages.
+- Both fields read a beat with its commas or without, in browsers set to seven languages. Each says what it takes just when an entry is no beat, on drawn entries, and with no candles too.
 - Each beat's strength can be read back from the loudness of the samples, and six wheels don't clip. The sound has been measured, but nobody has judged it by ear.
 - Which of the striking rivals gets which mark, which star is which, and all that the page draws, says and sends to the speaker, including after reloads, in two tabs, with a full or damaged store, and at a phone's width.
 
@@ -85,4 +87,4 @@ These hold for every call that returns. They're about the plain functions in rul
 
 In site/src, rules/ has the game as plain functions with their claims, sound/ has the synthesizer, state/ has the vars, and views/ draws them. Saves and links name a tower only by its level and number, so don't change what rules/puzzle.stet deals.
 
-The page uses Stet's look, icons, dialog, toasts, tooltips, shortcuts and list_keys. It leaves out tabs, since the levels are links with their own addresses, and data_table, since a stretch is a strip of buttons with nothing to sort or filter.
+The page uses Stet's look, icons, dialog, toasts, tooltips, shortcuts and list_keys. It leaves out tabs, since the levels are links with their own addresses, and data_table, since a stretch is a strip of buttons with nothing to sort or filter. A beat's field draws its own refusal, since Stet's messages for forms would add 5 KB more to the download.

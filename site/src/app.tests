@@ -89,9 +89,19 @@ test "a field that refuses what's typed says what it takes, and that costs nothi
   expect text_of(tab, ".candles, .calls") == "4 candles left | 3 calls left"
 }
 
+test "a field's refusal goes once it holds a beat, and doesn't come back by itself" {
+  tab = open_chapel()
+  tab.click("Call midnight")
+  expect tab.is_visible(what_a_field_takes) and tab.is_focused("Midnight is beat")
+  for text in ["47", "47,"] {
+    tab.type("Midnight is beat", text)
+    expect not tab.is_visible(what_a_field_takes)
+  }
+}
+
 test "a beat may have spaces around it" {
   tab = open_chapel()
-  tab.type("From beat", " 170")
+  tab.type("From beat", each(" 170", "170\u{2028}"))
   tab.click("Listen")
   tab.type("Midnight is beat", "173 ")
   tab.click("Call midnight")

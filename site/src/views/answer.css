@@ -1,11 +1,11 @@
-form, label {
+form {
   display: flex;
   flex-flow: row wrap;
   align-items: center;
   gap: 8px 10px;
 }
 
-input { width: 8.5rem; }
+form :global(input) { width: 8.5rem; }
 .calls { margin-left: auto; }
 
 .miss {

@@ -8,6 +8,7 @@ import ../rules/tower { Clue, quiet_beats }
 import ../rules/typed_beat { TypedBeat }
 import ../state/moves
 import ../state/session
+import ./beat_field { BeatField }
 
 pub view Answer() {
   <section class="panel" aria-labelledby="answer-title">
@@ -46,10 +47,7 @@ view CallForm() {
   }
 
   <form on.submit={call()}>
-    <label>
-      "Midnight is beat"
-      <input inputmode="numeric" autocomplete="off" required value={edit @entry}/>
-    </label>
+    <BeatField id="call" label="Midnight is beat" entry={edit @entry}/>
     <button class.primary={@entry is not none}>
       <Icon name={icons.bell_ring}/>"Call midnight"
     </button>

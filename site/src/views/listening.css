@@ -49,14 +49,14 @@
   to { transform: rotate(5deg) scaleY(1.08); }
 }
 
-.jump, .jump label {
+.jump {
   display: flex;
   flex-flow: row wrap;
   align-items: center;
   gap: 6px 10px;
 }
 
-.jump input { width: min(8.5rem, 28vw); }
+.jump :global(input) { width: min(8.5rem, 28vw); }
 
 .suspects {
   display: flex;

@@ -6,6 +6,7 @@ import ../state/moves
 import ../state/playback
 import ../state/progress { most_suspects }
 import ../state/session
+import ./beat_field { BeatField }
 import ./notebook { Notebook }
 
 pub view Listening() {
@@ -52,10 +53,11 @@ view JumpForm() {
   }
 
   <form class="jump" on.submit={listen()}>
-    <label>
-      "From beat" <input inputmode="numeric" autocomplete="off" required value={edit @start}/>
-    </label>
-    <button class="primary" disabled={not @is_affordable}><Icon name={icons.ear}/>"Listen"</button>
+    <BeatField id="start" label="From beat" entry={edit @start}/>
+    // An entry that's no beat can always be sent, so that the field can say what it takes.
+    <button class="primary" disabled={@start is not none and not @is_affordable}>
+      <Icon name={icons.ear}/>"Listen"
+    </button>
     <span class="price hint">
       if @is_free {
         "Free: you've heard it"
