@@ -24,7 +24,12 @@ The page tells you the rules that every tower keeps: its laps all differ, and it
 
 If a matching bench is short of a wheel, the crank advises listening further only while the game is on, a candle is left, and the page isn't saying that you've heard enough. Otherwise it says that, if your wheels are right, the rest are silent on every beat you've heard.
 
-Games are saved in the browser. An address such as `?tower=abbey-7` is the same tower for everyone. Press `?` for help and the keys.
+Games are saved in the browser, in one save for all the towers. That has three limits:
+- If two tabs make moves at the same instant, one may be lost.
+- A browser that's killed may lose its last minute of play.
+- If the save can't be read at all, every tower starts afresh.
+
+An address such as `?tower=abbey-7` is the same tower for everyone. Press `?` for help and the keys.
 
 ## What's proved
 
@@ -74,14 +79,10 @@ These hold for every call that returns. They're about the plain functions in rul
 - The page's words, controls and notes are the same in a pair of towers that have sounded the same, at each level, through a game that stops just short of the last call. For the gatehouses, every element's classes, styles and labels are compared too, at two points in that game.
 - The notebook, the crank and the call form encourage a full, matching bench just when it keeps the rules, on chapel benches of every kind that are judged by trying each beat.
 - The crank advises listening just while the form would take a new stretch and the page isn't saying that you've heard enough, after every move of 12 drawn games.
-- A tab that missed another's save keeps that tab's games, and gives back no candle or call. If its bench is out of date, the first move on it only brings it up to date. A browser has no lock on its storage, so one of two saves within a few milliseconds may still be lost.
+- A tab that missed another's save keeps that tab's games, and gives back no candle or call. If its bench is out of date, the first move on it only brings it up to date.
 - Both fields read a beat with its commas or without, in browsers set to seven languages. Each says what it takes just when an entry is no beat, on drawn entries, and with no candles too.
 - Each beat's strength can be read back from the loudness of the samples, and six wheels don't clip. The sound has been measured, but nobody has judged it by ear.
 - Which of the striking rivals gets which mark, which star is which, and all that the page draws, says and sends to the speaker, including after reloads, in two tabs, with a full or damaged store, and at a phone's width.
-
-## Open questions
-
-- **Should each tower have a save of its own?** Today they share one text. So one of two tabs' moves in the same few milliseconds is lost, and a browser that's killed may lose its last minute. Stet's `storage.records` would outlast a crash and keep the towers apart, but every player's save would have to move.
 
 ## The code
 
