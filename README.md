@@ -1,6 +1,6 @@
 # Midnight in the Chime Tower
 
-A listening puzzle. Hidden wheels turn in a tower, and each strikes the same chime once a lap. From a few stretches of twelve beats, work out the wheels and name *midnight*, the first beat on which they all strike. There are five levels, from a gatehouse with two wheels to a cathedral with six, whose midnight may be millions of beats away. The page synthesizes all of its sound, and can be played with none.
+A listening puzzle. Hidden wheels turn in a tower, and each strikes the same chime once a lap. From a few stretches of twelve beats, work out the wheels and name *midnight*, the first beat on which they all strike. There are seven levels. Five go from a gatehouse with two wheels to a cathedral with six, whose midnight may be millions of beats away. Then come two of slow towers, where it matters which beat you jump to. The page synthesizes all of its sound, and can be played with none.
 
 It's written in Stet, whose pages are experimental, and has only been tried in Chromium.
 
@@ -13,7 +13,7 @@ It's written in Stet, whose pages are experimental, and has only been tried in C
 
 1. **Listen** from any beat up to 999,999,999,999. A stretch with a new beat in it burns a candle. The page counts the sets of wheels that still fit, so you know when you've heard enough.
 2. **Build** rival wheels, by picking two beats or by setting a lap on the bench. Play them alone or against the tower, and see which strikes they explain.
-3. **Crank** the bench, and latch each wheel as it strikes. The crank then stops only on that wheel's strikes, so its strides grow. That's the Chinese remainder theorem, done by hand. While a bench that could be the tower's is latched on its own midnight, it fills in your call.
+3. **Crank** the bench, and latch each wheel as it strikes. The crank then stops only on that wheel's strikes, so its strides grow. That's the Chinese remainder theorem, done by hand. "Next strike", or N, goes forward to the nearest beat on which all the latched wheels and another strike, sounds it and latches nothing. It's disabled if there's none up to 999,999,999,999. While a bench that could be the tower's is latched on its own midnight, it fills in your call.
 4. **Call midnight.** You have three calls. A wrong one sounds that beat. There's a star for finding it, one for doing so on the first call, and one for keeping within par.
 
 A call is *spared*, and so costs nothing, sounds nothing and is no clue, if its beat is 60 or less, was called before, was heard with a wheel silent, or is later than a beat on which you've heard every wheel strike, in a stretch or by a wrong call. The page gives the first of these reasons that applies, and for the last it names the earliest such beat that you've heard so far. A call that only reasoning about laps rules out still costs one, even when just one set fits. A call that's paid for in a save stays paid.
@@ -30,6 +30,15 @@ Games are saved in the browser, in one save for all the towers. That has three l
 - If the save can't be read at all, every tower starts afresh.
 
 An address such as `?tower=abbey-7` is the same tower for everyone. Press `?` for help and the keys.
+
+### Slow towers
+
+A lighthouse has three wheels and an observatory four, with laps from 40 to 99. Each has four candles and a par of two.
+
+- **The keeper's log** has beats 1 to 120. They count as heard for every rule, but burn no candle and don't count toward par. The page shows just those on which the tower or the bench strikes, and they can be picked like a stretch's. To hear twelve of them, listen from the first.
+- **Aiming.** "From beat" starts empty, and is emptied after each new stretch. While it holds a beat and the bench has a wheel, the page lists the beats of that stretch on which the bench would strike. That's free, and depends on the bench alone.
+- **What's dealt.** From 6 to 30 sets of wheels fit the log. Listening straight on, from 121 and 133, leaves more than one. Some two stretches tell them all apart. Midnight is after beat 10,000. The player isn't told these four, so the count and the judging of benches and calls make no use of them. Lighthouse No. 1 is a lesson, with laps of 71, 76 and 90 that first strike on beats 10, 2 and 6.
+- **The ending,** however it came, names one or two stretches that would have told apart all the sets that fit the log.
 
 ## What's proved
 
