@@ -167,6 +167,38 @@ pub fn Bench.turn_back(edit self) {
   @beat = @previous_stop() else return
 }
 
+// The crank can stop on this beat, and there's a wheel to latch there.
+spec fn another_joins_in(axles: [Rival?], beat: Size) -> Bool {
+  latches_hold(axles, beat)
+    and any axle in axles { is_striking(axle, beat) and not is_latched(axle) }
+}
+
+// Where turning the crank by hand would first find an unlatched wheel striking.
+pub fn Bench.next_strike(self) -> Beat? {
+  claim if result is some(strike) { strike > @beat and another_joins_in(@axles, strike) }
+  claim every passed in @beat + 1..(result else last_beat + 1) {
+    not another_joins_in(@axles, passed)
+  }
+
+  stops = @stops()
+  var nearest = last_beat + 1
+  for axle in @axles {
+    rival = axle else continue
+    if rival.is_latched { continue }
+    joint = stops.meeting(rival.wheel) else continue
+    nearest = min(nearest, joint.strike_after(@beat))
+  }
+
+  Beat.of(nearest)
+}
+
+pub fn Bench.turn_to_next_strike(edit self) {
+  claim @beat == old (@next_strike() else @beat)
+  claim identical(self, Bench { ..old self, beat: @beat })
+
+  @beat = @next_strike() else return
+}
+
 // A player who cranks one stop too far can always get back. This is proved, and nothing calls it.
 pub fn turning_back_undoes_a_turn(bench: Bench) -> Bool {
   claim result

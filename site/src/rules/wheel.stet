@@ -19,6 +19,13 @@ pub fn Wheel.phase(self, beat: Size) -> Int { (beat - @first).floor_mod(@lap) }
 
 pub fn Wheel.strikes(self, beat: Size) -> Bool { @phase(beat) == 0 }
 
+pub fn Wheel.strike_after(self, beat: Size) -> Size {
+  claim result > beat and @strikes(result)
+  claim every passed in beat + 1..result { not @strikes(passed) }
+
+  beat + @lap - @phase(beat)
+}
+
 // This pins down `strikes`, on which all the other claims rest.
 pub proof fn strikes_once_a_lap(wheel: Wheel, beat: Size) {
   claim if 1 <= beat <= wheel.lap { wheel.strikes(beat) == (beat == wheel.first) }

@@ -7,13 +7,14 @@ import ./moves
 import ./playback { Piece }
 import ./session
 
-pub type Action = replay(Piece) | crank | crank_back | latch | mute | help
+pub type Action = replay(Piece) | crank | crank_back | next_strike | latch | mute | help
 
 pub const all: List<Command<Action>> = [
   Command { id: :replay(:tower), label: "Replay the newest stretch", keys: "t" },
   Command { id: :replay(:both), label: "Play the bench against it", keys: "b" },
   Command { id: :crank, label: "Crank forward", keys: "c" },
   Command { id: :crank_back, label: "Crank back", keys: "x" },
+  Command { id: :next_strike, label: "Crank to the next strike", keys: "n" },
   Command { id: :latch, label: "Latch the wheels that are striking", keys: "l" },
   Command { id: :mute, label: "Mute", keys: "m" },
   Command { id: :help, label: "How to play", keys: "?" },
@@ -32,6 +33,7 @@ pub fn run(chosen: Action) {
     :replay(piece) => playback.play(piece, session.game.stretches.last() else return)
     :crank => moves.crank(bench => bench.turn_forward())
     :crank_back => moves.crank(bench => bench.turn_back())
+    :next_strike => moves.crank_to_next_strike()
     :latch => session.change_bench(bench => bench.latch_all_striking())
     :mute => playback.toggle_mute()
     :help => @is_help_open = true

@@ -22,6 +22,10 @@ pub fn crank(turn: pure fn(edit Bench)) {
   playback.strike(:bench, strength(session.bench.wheels(), session.bench.beat))
 }
 
+pub fn crank_to_next_strike() {
+  if session.bench.next_strike() is not none { crank(bench => bench.turn_to_next_strike()) }
+}
+
 pub fn call(beat: Beat) -> Verdict {
   verdict = session.change_game(game => game.call(beat))
   if session.game.is_over() {

@@ -162,9 +162,9 @@ test "any move on a bench that's out of date only brings it up to date" {
 
   moves: List<Text> = [
     "Add wheel 3", cell(11), "Undo", "Remove wheel 1", "Lap of wheel 1, one more",
-    "First strike of wheel 2, one less", "Latch wheel 1", "Crank +1",
+    "First strike of wheel 2, one less", "Latch wheel 1", "Crank +1", "Next strike",
   ]
-  tab.click(moves[each(0..8)])
+  tab.click(moves[each(0..9)])
   expect tab.stored(:local, "chime-tower-journal") == other.stored(:local, "chime-tower-journal")
   expect text_of(tab, ".axles .lap") == "11 | 12 | 13"
   tab.click("Remove wheel 2")

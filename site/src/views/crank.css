@@ -23,6 +23,7 @@
   font-size: 1.5rem;
 }
 
+.next-strike { grid-column: 1 / -1; }
 .aligned b { color: var(--brass); }
 
 .crank-hint {

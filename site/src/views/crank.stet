@@ -37,6 +37,14 @@ pub view Crank() {
       "Crank +{@stride}"
       <Icon name={icons.chevron_right}/>
     </button>
+    <button
+      class="next-strike"
+      disabled={session.bench.next_strike() is none}
+      on.click={moves.crank_to_next_strike()}
+    >
+      "Next strike"
+      <Icon name={icons.chevron_last}/>
+    </button>
   </div>
   <p class="crank-hint hint">{advice(session.bench, session.game.clues())}</p>
 }

@@ -51,6 +51,27 @@ test "changing or removing a latched wheel frees the crank, and so does rewindin
   expect text_of(tab, ".position, .forward") == "Bench at beat 1 | Crank +1"
 }
 
+test "Next strike, or its key, goes to each strike in turn, sounds it and latches nothing" {
+  tab = open_with("chapel-1", [], [(6, 5), (11, 8), (14, 5)])
+  by_key = each(true, false)
+  tab.focus("Mute")
+  for (beat, strikes) in [(5, 2), (8, 1)] {
+    if by_key { tab.press("n") } else { tab.click("Next strike") }
+    expect text_of(tab, ".position, .forward") == "Bench at beat {beat} | Crank +1"
+    expect sounded(:marimba)[0] == strikes
+  }
+}
+
+test "with no strike to go to, Next strike is disabled, and its key does nothing" {
+  tab = open_with("chapel-1", [], [(6, 5), (10, 2)])
+  for _ in 0..2 { tab.click("Next strike") }
+  tab.click("Latch wheel 1")
+  sounds = Speaker.play.calls.size
+  tab.press("n")
+  expect tab.is_disabled("Next strike") and text_of(tab, ".position") == "Bench at beat 5"
+  expect Speaker.play.calls.size == sounds
+}
+
 test "wheels that can never meet are pointed out" {
   tab = open_chapel()
   build(tab, 1, 4, 1)

@@ -24,7 +24,7 @@ pub view Help() {
       <li>
         <b>"Crank. "</b>
         "Latch each wheel as it strikes, and the crank takes longer and longer strides. "
-        "Or work it out on paper."
+        "Next strike cranks on until an unlatched wheel strikes. Or work it out on paper."
       </li>
       <li>
         <b>"Call midnight. "</b>
