@@ -53,6 +53,11 @@ fn completions(chosen: [Wheel], rest: [Wheel], count: Int, owed: [Clue]) -> List
   )
 }
 
+// What these wheels sound like in the stretches from these beats.
+pub fn sounds_in(wheels: [Wheel], starts: [Int]) -> List<Int> {
+  starts.flat_map(start => List.filled_by(12, i => Int(wheels.count(wheel => rings(wheel, start + i)))))
+}
+
 fn rings(wheel: Wheel, beat: Int) -> Bool { beat % wheel.lap == wheel.first % wheel.lap }
 
 // The wheels so far all strike on `beat`, and again after each `cycle`.

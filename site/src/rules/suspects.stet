@@ -1,4 +1,4 @@
-// Counts the towers that could have made what's been heard. It uses only what the player is told:
+// Finds the towers that could have made what's been heard. It uses only what the player is told:
 // the level's number of wheels and range of laps, and the rules that every Tower keeps.
 import ./level { Level }
 import ./tower { Clue, Tower }
@@ -6,6 +6,10 @@ import ./wheel { Wheel }
 
 // Stops counting at `limit`.
 pub fn count_suspects(level: Level, clues: [Clue], limit: Int) -> Int {
+  find_suspects(level, clues, limit).size
+}
+
+pub fn find_suspects(level: Level, clues: [Clue], limit: Int) -> List<Tower> {
   var search = Search {
     misses: clues.filter(clue => clue.is_miss),
     unexplained: clues.map(clue => clue.strength),
@@ -45,7 +49,7 @@ type Search {
   wheel_count: Int,
   limit: Int,
   chosen: List<Wheel> = [],
-  found: Int = 0,
+  found: List<Tower> = [],
 }
 
 fn Search.choose_from(edit self, candidates: [Candidate]) {
@@ -53,7 +57,7 @@ fn Search.choose_from(edit self, candidates: [Candidate]) {
   busiest = candidates.map(candidate => candidate.explains.size).max() else 0
   if @unexplained.sum() > wheels_left * busiest { return }
   if wheels_left == 0 {
-    if Tower.of(@chosen) is some(tower) and not tower.would_have_been_won(@misses) { @found += 1 }
+    if Tower.of(@chosen) is some(tower) and not tower.would_have_been_won(@misses) { @found.push(tower) }
     return
   }
 
@@ -62,7 +66,7 @@ fn Search.choose_from(edit self, candidates: [Candidate]) {
   target = @unexplained.find_where(strikes => strikes > 0)
   var others = candidates.filter(candidate => not candidate.could_make(target))
   for candidate in reverse candidates {
-    if @found >= @limit { return }
+    if @found.size >= @limit { return }
     if not candidate.could_make(target) { continue }
     @try_with(candidate, others)
     others.push(candidate)

@@ -75,8 +75,11 @@ test "the search agrees with the plain solver at every level" {
   var rng = random.new(Int(level)), unsettled = 0
   for _ in 0..60 {
     clues = drawn_clues(level, edit rng)
-    count = solutions(level, clues).size
+    sets = solutions(level, clues)
+    count = sets.size
     expect count >= 1
+    found = find_suspects(level, clues, 1_000_000)
+    expect Set.of(found.map(tower => tower.wheels.sorted_by(wheel => wheel.lap))) == Set.of(sets)
     for limit in [2, 100, 1_000_000] {
       expect count_suspects(level, clues, limit) == min(count, limit)
     }
