@@ -13,13 +13,15 @@ import ./sound/synth { Note }
 
 with test_tabs, Speaker = SilentSpeaker {}
 
-// These two towers sound the same on beats 1 to 12.
+// These two towers sound the same in any log, and on the twelve beats that come next.
 table twins_in(level: Level) -> (Int, Int) {
-  :gatehouse => (11, 28)
-  :chapel    => (2, 30)
-  :guildhall => (11, 49)
-  :abbey     => (142, 171)
-  :cathedral => (69, 76)
+  :gatehouse   => (11, 28)
+  :chapel      => (2, 30)
+  :guildhall   => (11, 49)
+  :abbey       => (142, 171)
+  :cathedral   => (69, 76)
+  :lighthouse  => (160, 1030)
+  :observatory => (6761, 11507)
 }
 
 // Finds `guess`'s midnight on the bench, and stops just short of calling it. In one twin that's all

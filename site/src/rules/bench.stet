@@ -6,7 +6,7 @@ import json { Json }
 import ./stretch { Beat, Stretch, last_beat }
 import ./wheel { Wheel, all_strike, strength, unison }
 
-pub const longest_lap = 31
+pub const longest_lap = 99
 
 pub data Rival { wheel: Wheel, is_latched: Bool = false } where wheel.lap <= longest_lap
 

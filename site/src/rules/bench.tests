@@ -12,7 +12,7 @@ const four = Wheel { lap: 4, first: 1 }
 const six = Wheel { lap: 6, first: 3 }
 
 test "latching each of a tower's wheels as soon as it strikes leads to midnight" {
-  tower = Puzzle { level: Level.all[each(0..5)], number: each(1..=10) }.deal()
+  tower = Puzzle { level: Level.all[each(0..7)], number: each(1..=10) }.deal()
   var bench = bench_with(tower.wheels)
   for axle, wheel in tower.wheels {
     for _ in 1..wheel.lap {

@@ -1,18 +1,22 @@
 import json { Json }
 
-// The five kinds of tower. A new stretch burns one of the `candles`, and `par` of them are enough
-// to single out the wheels.
+// The seven kinds of tower. A new stretch burns one of the `candles`, and `par` of them are enough
+// to single out the wheels. A slow tower opens with the keeper's log of its first `log_size` beats.
 pub table Level | title: Str | wheel_count: Size | shortest_lap: Int | longest_lap: Int | par: Size
-    | candles: Size {
-  gatehouse | "Gatehouse" | 2 | 5 | 17 | 2 | 4
-  chapel    | "Chapel"    | 3 | 3 | 14 | 2 | 4
-  guildhall | "Guildhall" | 4 | 3 | 18 | 3 | 5
-  abbey     | "Abbey"     | 5 | 3 | 24 | 4 | 6
-  cathedral | "Cathedral" | 6 | 4 | 31 | 5 | 7
+    | candles: Size | log_size: Size {
+  gatehouse   | "Gatehouse"   | 2 | 5  | 17 | 2 | 4 | 0
+  chapel      | "Chapel"      | 3 | 3  | 14 | 2 | 4 | 0
+  guildhall   | "Guildhall"   | 4 | 3  | 18 | 3 | 5 | 0
+  abbey       | "Abbey"       | 5 | 3  | 24 | 4 | 6 | 0
+  cathedral   | "Cathedral"   | 6 | 4  | 31 | 5 | 7 | 0
+  lighthouse  | "Lighthouse"  | 3 | 40 | 99 | 2 | 4 | 120
+  observatory | "Observatory" | 4 | 40 | 99 | 2 | 4 | 120
 }
 
 pub Level is Json
 
 claim every level: Level { level.par < level.candles }
+
+pub fn Level.is_slow(self) -> Bool { @log_size > 0 }
 
 pub fn Level.allows_lap(self, lap: Int) -> Bool { @shortest_lap <= lap <= @longest_lap }

@@ -3,8 +3,9 @@ import json { Json }
 import random
 import ./level { Level }
 import ./stretch { Stretch, stretch_size }
-import ./suspects { count_suspects }
-import ./tower { Tower }
+import ./suspects { count_suspects, find_suspects }
+import ./telling { stretches_after, telling_stretches }
+import ./tower { Clue, Tower }
 import ./wheel { Wheel }
 
 pub type PuzzleNumber = Int where 1 <= it <= 999_999
@@ -28,14 +29,29 @@ pub proof fn a_link_names_its_puzzle(puzzle: Puzzle) {
 pub fn Puzzle.deal(self) -> Tower {
   claim suit(@level, result.wheels)
 
+  if @level == :lighthouse and @number == 1 {
+    return Tower.of(lesson) else panic("the lesson keeps the rules")
+  }
+
   var rng = random.stream(@number, Int(@level))
   loop {
     tower = Tower.of(random_wheels(@level, edit rng)) else continue
-    if is_lively(@level, tower) and is_gentle_enough(@level, tower) and is_fair(@level, tower) {
-      return tower
+    if tower.midnight < earliest_midnight(@level) { continue }
+    is_good = if @level.is_slow() {
+      rewards_aiming(@level, tower)
+    } else {
+      is_lively(tower) and is_gentle_enough(@level, tower) and is_fair(@level, tower)
     }
+
+    if is_good { return tower }
   }
 }
+
+const lesson = [
+  Wheel { lap: 71, first: 10 },
+  Wheel { lap: 76, first: 2 },
+  Wheel { lap: 90, first: 6 },
+]
 
 // What the page tells the player of a level's wheels.
 spec fn suit(level: Level, wheels: [Wheel]) -> Bool {
@@ -50,19 +66,19 @@ fn random_wheels(level: Level, edit rng: random.Rng) -> List<Wheel> {
   rng.sample(laps, level.wheel_count).sorted().map(lap => Wheel.through(meeting, lap))
 }
 
-// A small wheel should come round twice in the opening stretch, to give the player a foothold, and
-// a grander tower should have a more distant midnight.
-fn is_lively(level: Level, tower: Tower) -> Bool {
+// A small wheel should come round twice in the opening stretch, to give the player a foothold.
+fn is_lively(tower: Tower) -> Bool {
   tower.wheels.any(wheel => wheel.lap <= 8 and wheel.first + wheel.lap <= stretch_size)
-    and tower.midnight >= earliest_midnight(level)
 }
 
+// A grander tower should have a more distant midnight.
 table earliest_midnight(level: Level) -> Int {
-  :gatehouse => 70
-  :chapel    => 120
-  :guildhall => 600
-  :abbey     => 6_000
-  :cathedral => 120_000
+  :gatehouse                  => 70
+  :chapel                     => 120
+  :guildhall                  => 600
+  :abbey                      => 6_000
+  :cathedral                  => 120_000
+  :lighthouse or :observatory => 10_001
 }
 
 // A beginner should hear each wheel twice within par. Later, a lap may have to be found by
@@ -74,6 +90,21 @@ fn is_gentle_enough(level: Level, tower: Tower) -> Bool {
 
 // A tower is fair if someone who listens from the start can rule out every other within par.
 fn is_fair(level: Level, tower: Tower) -> Bool {
-  opening = List.filled_by(level.par, i => Stretch { start: 1 + i * stretch_size })
-  count_suspects(level, opening.flat_map(stretch => tower.hear(stretch)), 2) == 1
+  count_suspects(level, straight_on(level, tower), 2) == 1
+}
+
+// What's heard within par by someone who never jumps.
+fn straight_on(level: Level, tower: Tower) -> List<Clue> {
+  opening = List.filled_by(level.par, i => Stretch { start: level.log_size + 1 + i * stretch_size })
+  opening.flat_map(stretch => tower.hear(stretch))
+}
+
+// The log leaves a handful of sets. Listening straight on doesn't single out the true one, and two
+// well-chosen stretches would, whichever it was.
+fn rewards_aiming(level: Level, tower: Tower) -> Bool {
+  suspects = find_suspects(level, tower.hear_up_to(level.log_size), 31)
+  heard = straight_on(level, tower)
+  6 <= suspects.size <= 30
+    and suspects.count(suspect => straight_on(level, suspect) == heard) > 1
+    and telling_stretches(suspects, stretches_after(level.log_size)) is not none
 }

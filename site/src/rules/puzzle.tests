@@ -3,7 +3,7 @@ import sha256
 import test_tabs { css, open_tab }
 import ../helpers { SilentSpeaker }
 import ../sound/speaker { Speaker }
-import ./solver { solutions }
+import ./solver { solutions, sounds_in }
 
 test "a puzzle's code reads back" (puzzle: Puzzle) {
   expect Puzzle.from_code(puzzle.code()) == puzzle
@@ -24,7 +24,7 @@ test "a dealt tower has the wheels that its level promises" {
 
 test "a puzzle always deals the same tower, since saves and links depend on it" {
   midnights = Level.all.map(level => Int(Puzzle { level, number: 1 }.deal().midnight))
-  expect midnights == [74, 173, 911, 47_370, 1_924_502]
+  expect midnights == [74, 173, 911, 47_370, 1_924_502, 158_766, 582_355]
 }
 
 // Each wheel is written as its lap and its first strike.
@@ -32,7 +32,7 @@ fn spell(tower: Tower) -> Text {
   tower.wheels.map(wheel => "{wheel.lap}/{wheel.first}").join(" ")
 }
 
-// Players have these towers. If one of the next three tests fails, mend the dealing and not the
+// Players have these towers. If one of the next four tests fails, mend the dealing and not the
 // test.
 const dealt: List<(Text, Text)> = [
   ("gatehouse-1", "8/2 13/9"),
@@ -50,6 +50,12 @@ const dealt: List<(Text, Text)> = [
   ("cathedral-1", "5/2 16/6 26/8 28/6 29/4 31/22"),
   ("cathedral-7", "7/1 8/4 18/10 23/5 25/5 26/26"),
   ("cathedral-999999", "5/5 8/3 14/3 17/10 19/11 29/17"),
+  ("lighthouse-1", "71/10 76/2 90/6"),
+  ("lighthouse-7", "54/12 76/34 89/71"),
+  ("lighthouse-999999", "46/40 47/11 79/79"),
+  ("observatory-1", "46/41 48/19 93/82 95/5"),
+  ("observatory-7", "45/4 68/43 72/31 92/91"),
+  ("observatory-999999", "54/48 55/41 60/36 77/74"),
 ]
 
 test "a link always has the same wheels" {
@@ -66,9 +72,11 @@ test "the page deals those wheels too" with test_tabs, Speaker = SilentSpeaker {
   expect shown.replace("Every ", "").replace(" from beat ", "/") == wheels
 }
 
-// This covers every wheel of a level's first 1,000 towers, and of 999 more from all over its range.
-fn fingerprint(level: Level) -> Text {
-  numbers = List.filled_by(1000, i => 1 + i) + List.filled_by(999, i => 1999 + 1000 * i)
+// This covers every wheel of a level's first `count` towers, and of nearly as many more from all
+// over its range.
+fn fingerprint(level: Level, count: Size = 1000) -> Text {
+  gap = 1_000_000 / count
+  numbers = List.filled_by(count, i => 1 + i) + List.filled_by(count - 1, i => gap * (i + 2) - 1)
   towers = numbers.map(number => spell(Puzzle { level, number }.deal()))
   codec.hex(sha256.sha256(towers.join("\n"))[..8])
 }
@@ -85,6 +93,13 @@ test "ten thousand towers stay as they were dealt" {
   expect fingerprint(level) == expected
 }
 
+test "four hundred slow towers stay as they were dealt" {
+  set_time_limit(300s)
+  (level, expected) =
+    each((Level.lighthouse, "64229f3873b4bae7"), (Level.observatory, "3744ef64d8f89d39"))
+  expect fingerprint(level, count: 100) == expected
+}
+
 test "listening from the start singles out a dealt tower within par" {
   level = each(Level.gatehouse, :chapel, :guildhall, :abbey, :cathedral)
   tower = Puzzle { level, number: each(1..=20) }.deal()
@@ -97,4 +112,29 @@ test "listening from the start singles out a dealt tower within par" {
 test "each of a gatehouse's wheels is heard twice in the first two stretches" {
   tower = Puzzle { level: :gatehouse, number: each(1..=20) }.deal()
   expect tower.wheels.all(wheel => wheel.first + wheel.lap <= 24)
+}
+
+// The sets come from the plain solver, and so does what each would sound like.
+test "a slow tower keeps the four rules of what's dealt" {
+  set_time_limit(300s)
+  level = each(Level.lighthouse, :observatory)
+  for number in List.filled_by(40, i => 1 + i) + [999_999] {
+    tower = Puzzle { level, number }.deal()
+    expect tower.wheels.size == if level == :lighthouse { 3 } else { 4 }
+    expect tower.wheels.all(wheel => 40 <= wheel.lap <= 99)
+
+    log = tower.hear_up_to(120)
+    sets = solutions(level, log)
+    expect 6 <= sets.size <= 30 and sets.has(tower.wheels)
+    expect count_suspects(level, log, 100) == sets.size
+
+    heard = sounds_in(tower.wheels, [121, 133])
+    expect sets.count(wheels => sounds_in(wheels, [121, 133]) == heard) > 1
+
+    telling = telling_stretches(find_suspects(level, log, 100), stretches_after(120)) else []
+    starts = telling.map(stretch => Int(stretch.start))
+    expect starts.size <= 2
+    expect Set.of(sets.map(wheels => sounds_in(wheels, starts))).size == sets.size
+    expect tower.midnight > 10_000
+  }
 }

@@ -29,7 +29,7 @@ fn completions(chosen: [Wheel], rest: [Wheel], count: Int, owed: [Clue]) -> List
   if unpaid.any(clue => not usable.any(wheel => rings(wheel, clue.beat))) { return [] }
 
   // Nor is there a way if even the busiest wheel of each of the busiest laps would fall short.
-  var most_by_lap = List.filled(32, 0)
+  var most_by_lap = List.filled(100, 0)
   for wheel in usable {
     most_by_lap[wheel.lap] =
       max(most_by_lap[wheel.lap], unpaid.count(clue => rings(wheel, clue.beat)))
@@ -55,7 +55,9 @@ fn completions(chosen: [Wheel], rest: [Wheel], count: Int, owed: [Clue]) -> List
 
 // What these wheels sound like in the stretches from these beats.
 pub fn sounds_in(wheels: [Wheel], starts: [Int]) -> List<Int> {
-  starts.flat_map(start => List.filled_by(12, i => Int(wheels.count(wheel => rings(wheel, start + i)))))
+  starts.flat_map(
+    start => List.filled_by(12, i => Int(wheels.count(wheel => rings(wheel, start + i))))
+  )
 }
 
 fn rings(wheel: Wheel, beat: Int) -> Bool { beat % wheel.lap == wheel.first % wheel.lap }

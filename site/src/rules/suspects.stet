@@ -10,31 +10,35 @@ pub fn count_suspects(level: Level, clues: [Clue], limit: Int) -> Int {
 }
 
 pub fn find_suspects(level: Level, clues: [Clue], limit: Int) -> List<Tower> {
+  strikes = clues.filter(clue => clue.strength > 0)
+  silences = clues.filter(clue => clue.strength == 0)
   var search = Search {
     misses: clues.filter(clue => clue.is_miss),
-    unexplained: clues.map(clue => clue.strength),
+    unexplained: strikes.map(clue => clue.strength),
     wheel_count: level.wheel_count,
     limit,
   }
 
-  search.choose_from(
-    candidates_for(level, clues).filter(candidate => search.has_room_for(candidate))
-  )
+  search.choose_from(candidates_for(level, strikes, silences))
   search.found
 }
 
-// A wheel, and the positions of the clues on which it strikes.
+// A wheel, and the positions of the clues on which it strikes, among those that aren't silent.
 type Candidate { wheel: Wheel, explains: List<Int> }
 
-fn candidates_for(level: Level, clues: [Clue]) -> List<Candidate> {
-  positions = List.filled_by(clues.size, i => Int(i))
+// The wheels that strike on no silent beat. A log is mostly silence, which rules out nearly all.
+fn candidates_for(level: Level, strikes: [Clue], silences: [Clue]) -> List<Candidate> {
+  positions = List.filled_by(strikes.size, i => Int(i))
   var candidates = List<Candidate>()
   for lap in level.shortest_lap..=level.longest_lap {
+    var is_ruled_out = List.filled(lap + 1, false)
+    for silence in silences { is_ruled_out[Wheel.through(silence.beat, lap).first] = true }
     for first in 1..=lap {
+      if is_ruled_out[first] { continue }
       wheel = Wheel { lap, first }
       candidates.push(Candidate {
         wheel,
-        explains: positions.filter(i => wheel.strikes(clues[i].beat)),
+        explains: positions.filter(i => wheel.strikes(strikes[i].beat)),
       })
     }
   }
@@ -42,7 +46,7 @@ fn candidates_for(level: Level, clues: [Clue]) -> List<Candidate> {
   candidates
 }
 
-// `unexplained` has, for each clue, the strikes that the chosen wheels don't account for.
+// `unexplained` has, for each of those clues, the strikes that the chosen wheels don't account for.
 type Search {
   misses: List<Clue>,
   unexplained: List<Int>,
@@ -57,7 +61,10 @@ fn Search.choose_from(edit self, candidates: [Candidate]) {
   busiest = candidates.map(candidate => candidate.explains.size).max() else 0
   if @unexplained.sum() > wheels_left * busiest { return }
   if wheels_left == 0 {
-    if Tower.of(@chosen) is some(tower) and not tower.would_have_been_won(@misses) { @found.push(tower) }
+    if Tower.of(@chosen) is some(tower) and not tower.would_have_been_won(@misses) {
+      @found.push(tower)
+    }
+
     return
   }
 

@@ -52,6 +52,7 @@ table stretches_to_hear(level: Level) -> Int {
   :gatehouse or :chapel or :guildhall => 1
   :abbey                              => 2
   :cathedral                          => 3
+  :lighthouse or :observatory         => 1
 }
 
 // Some games also have a wrong call, and some a stretch that overlaps another.
@@ -60,7 +61,8 @@ fn drawn_clues(level: Level, edit rng: random.Rng) -> List<Clue> {
   farthest = if rng.chance(0.5) { 200 } else { 999_999_999_000 }
   var starts = List.filled_by(stretches_to_hear(level), _ => rng.between(1, farthest))
   if rng.chance(0.3) { starts.push(starts[0] + 2) }
-  var clues = starts.flat_map(start => tower.hear(Stretch { start }))
+  var clues =
+    tower.hear_up_to(level.log_size) + starts.flat_map(start => tower.hear(Stretch { start }))
   if rng.chance(0.3) {
     beat = rng.between(61, farthest)
     clues.push(Clue { beat, strength: strength(tower.wheels, beat) })
@@ -71,7 +73,7 @@ fn drawn_clues(level: Level, edit rng: random.Rng) -> List<Clue> {
 
 test "the search agrees with the plain solver at every level" {
   set_time_limit(300s)
-  level = Level.all[each(0..5)]
+  level = Level.all[each(0..7)]
   var rng = random.new(Int(level)), unsettled = 0
   for _ in 0..60 {
     clues = drawn_clues(level, edit rng)

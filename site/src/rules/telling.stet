@@ -18,6 +18,12 @@ spec fn differ_in(stretch: Stretch, a: Tower, b: Tower) -> Bool {
   }
 }
 
+// The stretches that begin soon after a log. A tower is dealt only if two of these are enough, so
+// changing them would change what's dealt.
+pub fn stretches_after(log_size: Size) -> List<Stretch> {
+  List.filled_by(240, i => Stretch { start: log_size + 1 + i })
+}
+
 // One of the choices that tells the towers apart, or failing that two.
 pub fn telling_stretches(towers: [Tower], choices: [Stretch]) -> List<Stretch>? {
   claim if result is some(stretches) { 1 <= stretches.size <= 2 and tell_apart(stretches, towers) }

@@ -83,3 +83,15 @@ pub fn Tower.hear(self, stretch: Stretch) -> List<Clue> {
 
   stretch.beats().map(beat => Clue { beat, strength: strength(@wheels, beat) })
 }
+
+// Beats 1 to `last`.
+pub fn Tower.hear_up_to(self, last: Size) -> List<Clue> {
+  claim result.size == last
+  claim every i, clue in result {
+    clue.beat == i + 1
+      and clue.strength == @wheels.count(wheel => wheel.strikes(clue.beat))
+      and not clue.is_miss
+  }
+
+  List.filled_by(last, i => Clue { beat: i + 1, strength: strength(@wheels, i + 1) })
+}

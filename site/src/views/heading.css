@@ -52,3 +52,14 @@ h2 {
 }
 
 .brief b { color: var(--foreground); }
+
+/* This leaves room for the tools, until they move up into the banner. */
+@media (width >= 1160px) {
+  nav { margin-right: 120px; }
+}
+
+/* Seven names don't fit across a phone, so they take two rows. */
+@media (width < 720px) {
+  nav { flex-wrap: wrap; }
+  nav a { flex: 1 0 23%; }
+}

@@ -1,4 +1,4 @@
-// The links to the five levels, and the open tower's name.
+// The links to the seven levels, and the open tower's name.
 import icons { Icon }
 import ../rules/level { Level }
 import ../rules/puzzle { Puzzle, PuzzleNumber }

@@ -36,6 +36,22 @@ test "a win leads on to another tower, and each level adds up its stars" {
   expect text_of(tab, "h2, .ending h3") == "Gatehouse No. 2 | Midnight, on beat 85!"
 }
 
+test "wins lead from the cathedral to the lighthouse and the observatory, and no further" {
+  tab = open_tab("/?tower=cathedral-1")
+  call_midnight(tab, 1_924_502)
+  tab.click("On to the lighthouse")
+  expect text_of(tab, "h2, .brief b, .candles, .par")
+    == "Lighthouse No. 1 | 3 hidden wheels | from 40 to 99 beats | 4 candles left | Par is 2 burned"
+  call_midnight(tab, 158_766)
+  tab.click("On to the observatory")
+  expect text_of(tab, "h2, .brief b, .candles, .par")
+    == "Observatory No. 1 | 4 hidden wheels | from 40 to 99 beats | 4 candles left | Par is 2 burned"
+  call_midnight(tab, 582_355)
+  expect text_of(tab, ".ending a") == "Another observatory"
+  expect tab.texts(css("nav a"))[4..]
+    == ["Cathedral 6 wheels ★ 3", "Lighthouse 3 wheels ★ 3", "Observatory 4 wheels ★ 3"]
+}
+
 test "leaving a tower stops its sound and drops what was half done, but keeps the game" {
   tab = open_chapel()
   listen(tab, 1)

@@ -13,6 +13,8 @@
 .sky-guildhall { --horizon: #7458ad; }
 .sky-abbey { --horizon: #a05584; }
 .sky-cathedral { --horizon: #bd6f55; }
+.sky-lighthouse { --horizon: #2f8f78; }
+.sky-observatory { --horizon: #4a43b8; }
 
 h1 {
   z-index: 1;

@@ -1,5 +1,5 @@
 import test_tabs { BrowserTab, css, wait }
-import ../helpers { SilentSpeaker, build, listen, marks, open_chapel, sounded, text_of }
+import ../helpers { SilentSpeaker, build, listen, marks, open_chapel, open_with, sounded, text_of }
 import ../sound/speaker { Speaker }
 
 with test_tabs, Speaker = SilentSpeaker {}
@@ -62,6 +62,15 @@ test "the steppers go round, and a shortened wheel keeps its strike" {
   expect tab.value("First strike of wheel 1") == "14"
   tab.click("Lap of wheel 1, one more")
   expect tab.value("Lap of wheel 1") == "3" and tab.value("First strike of wheel 1") == "2"
+}
+
+test "a slow tower's bench takes a wheel of 99, and keeps it" {
+  tab = open_with("observatory-1", [], [(99, 99)])
+  tab.reload()
+  tab.click("Next strike")
+  expect text_of(tab, ".axles .lap, .position") == "99 | Bench at beat 99"
+  tab.click("Lap of wheel 1, one more")
+  expect tab.value("Lap of wheel 1") == "40"
 }
 
 test "a new wheel has a lap of its own, and a repeated lap gets a warning" {
