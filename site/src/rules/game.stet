@@ -28,7 +28,12 @@ pub type Game {
       and if old @is_over() { identical(self, old self) }
   }
 
-pub fn Game.new(level: Level, tower: Tower) -> Game { Game { level, tower } }
+pub fn Game.new(level: Level, tower: Tower) -> Game {
+  // A log burns no candle, and so doesn't count toward par.
+  claim result.candles_left() == level.candles and result.stretches.is_empty()
+
+  Game { level, tower }
+}
 
 pub fn Game.restored(
   level: Level,
@@ -75,10 +80,19 @@ pub fn Game.is_over(self) -> Bool {
   @is_won() or @calls_left() == 0 or @gave_up
 }
 
-pub fn Game.has_heard(self, beat: Int) -> Bool {
-  claim result == any stretch in @stretches { stretch.start <= beat < stretch.start + 12 }
+// The keeper's log, which is empty unless the tower is slow.
+pub fn Game.log(self) -> List<Clue> {
+  claim result.size == if @level is :lighthouse | :observatory { 120 } else { 0 }
+  claim every i, clue in result { clue.beat == i + 1 and @is_true(clue) }
 
-  @stretches.any(stretch => stretch.has(beat))
+  @tower.hear_up_to(@level.log_size)
+}
+
+pub fn Game.has_heard(self, beat: Int) -> Bool {
+  spec is_logged = @level is :lighthouse | :observatory and 1 <= beat <= 120
+  claim result == (is_logged or any stretch in @stretches { stretch.start <= beat < stretch.start + 12 })
+
+  1 <= beat <= @level.log_size or @stretches.any(stretch => stretch.has(beat))
 }
 
 // A stretch is free if it holds nothing new, even if its beats were heard in two pieces.
@@ -253,7 +267,7 @@ pub fn Game.clues(self) -> List<Clue> {
     prove heard.has(@tower.hear(stretch)[beat - stretch.start])
   }
 
-  heard + @wrong_calls()
+  @log() + heard + @wrong_calls()
 }
 
 pub fn Game.first_unheard_beat(self) -> Beat {

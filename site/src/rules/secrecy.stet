@@ -37,6 +37,7 @@ pub proof fn no_question_tells_them_apart(
   claim a.revealed_tower() is none and b.revealed_tower() is none
   claim a.known_strength(beat) == b.known_strength(beat)
   claim a.clues_in(stretch) == b.clues_in(stretch)
+  claim a.log() == b.log()
   claim a.wrong_calls() == b.wrong_calls()
   claim a.clues() == b.clues() by {
     flat_map_same(

@@ -5,8 +5,10 @@ import ./session
 
 pub const most_suspects = 99
 
-// The page gives no count before the first stretch, or after the end.
-pub live suspects: Int? = if session.game.stretches.is_empty() or session.game.is_over() {
+pub live is_notebook_empty = session.game.stretches.is_empty() and not session.game.level.is_slow()
+
+// The page gives no count before there's a log or a stretch, or after the end.
+pub live suspects: Int? = if @is_notebook_empty or session.game.is_over() {
   none
 } else {
   count_suspects(session.game.level, session.game.clues(), most_suspects + 1)
