@@ -1,6 +1,7 @@
 // Compares the bench with what the tower was heard to do.
 import ./bench { Bench, rivals_striking }
 import ./tower { Clue }
+import ./wheel { strength }
 
 // One strike, which was made by both the tower and a rival, by the tower alone, or by a rival
 // alone.
@@ -58,6 +59,14 @@ pub fn marks_for(bench: Bench, clue: Clue) -> List<Mark> {
   }
 
   marks
+}
+
+// The beats of a log that are shown. Those that are left out would have had no mark.
+pub fn worth_showing(bench: Bench, log: [Clue]) -> List<Clue> {
+  claim result == log.filter(clue => clue.strength > 0 or rivals_striking(bench.axles, clue.beat) > 0)
+
+  wheels = bench.wheels()
+  log.filter(clue => clue.strength > 0 or strength(wheels, clue.beat) > 0)
 }
 
 pub data Tally { unexplained: Int = 0, extra: Int = 0 }

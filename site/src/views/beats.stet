@@ -1,22 +1,23 @@
-// The twelve beats of a stretch. Each is a button, with a mark for each strike.
+// The beats of a stretch or of the log. Each is a button, with a mark for each strike.
 import icons { Icon }
 import widgets/list_keys
 import ../rules/marks { Mark, marks_for, tally }
-import ../rules/stretch { Stretch, stretch_size }
 import ../rules/tower { Clue }
 import ../state/calipers
 import ../state/playback
 import ../state/session
 
-// Tab stops once in a stretch, and the arrow keys move along it.
-pub view Beats(stretch: Stretch) {
-  var current: Size = 0
+// Tab stops once in a row, and the arrow keys move along it. A row that's new fills in as it's played.
+pub view Beats(row: HtmlName, clues: [Clue], is_new: Bool = false) {
+  // This is a beat and not a position, since the log's beats come and go with the bench's wheels.
+  var last_focused: Size? = none
+  live current = clues.find_where(clue => clue.beat == @last_focused) else 0
 
   fn move_focus(event: KeyEvent) {
     move = list_keys.move_for(event.key, :row) else return
-    next = list_keys.item_after(move, @current, stretch_size, :stop, _ => true) else return
+    next = list_keys.item_after(move, @current, clues.size, :stop, _ => true) else return
     event.prevent_default()
-    Window.focus("beat-{stretch.start}-{next}")
+    Window.focus("beat-{row}-{clues[next].beat}")
   }
 
   <div
@@ -24,17 +25,14 @@ pub view Beats(stretch: Stretch) {
     on.keydown={move_focus(event)}
     on.pointerleave={if not event.touch { calipers.aim_at(none) }}
   >
-    for i, clue in session.game.clues_in(stretch) key i {
+    for i, clue in clues key clue.beat {
       <BeatButton
         clue={clue}
-        is_to_come={
-          playback.is_playing(:first_hearing, stretch)
-            and (playback.playhead?.beat else 0) < clue.beat
-        }
-        id="beat-{stretch.start}-{i}"
+        is_to_come={is_new and (playback.playhead?.beat else 0) < clue.beat}
+        id="beat-{row}-{clue.beat}"
         tabindex={if i == @current { 0 } else { -1 }}
         on.focus={
-          @current = i
+          @last_focused = clue.beat
           calipers.aim_at(clue.beat)
         }
       />

@@ -1,4 +1,4 @@
-.stretch header {
+header {
   display: flex;
   flex-wrap: wrap;
   align-items: center;
@@ -6,10 +6,22 @@
   margin-bottom: 2px;
 }
 
-.stretch h4 {
+h4 {
   margin: 0;
   font: 600 0.85rem var(--font-sans);
 }
+
+.log header { margin-block: 4px 6px; }
+.log .hint { margin-top: 6px; }
+
+/* The log's beats aren't neighbors, so each stands by itself. */
+.log :global(.beats) {
+  grid-template-columns: repeat(auto-fill, minmax(40px, 1fr));
+  gap: 4px;
+  padding: 4px;
+}
+
+.log :global(.beat) { border: 1px solid var(--border); }
 
 .agreement, .matched {
   display: flex;

@@ -1,17 +1,19 @@
-// The stretches that have been heard, with a mark for each strike.
+// The keeper's log and the stretches that have been heard, with a mark for each strike.
 import icons { Icon }
 import ../rules/appraisal { Appraisal, appraise }
-import ../rules/marks { Tally, tally }
+import ../rules/marks { Tally, tally, worth_showing }
 import ../rules/stretch { Stretch }
 import ../rules/tower { Flaw, quiet_beats }
 import ../state/calipers
 import ../state/playback { Piece }
+import ../state/progress
 import ../state/session
 import ./beats { Beats }
 import ./example { Example }
 
 pub view Notebook() {
-  if session.game.stretches.is_empty() { <Example/> } else { <CalipersLine/> }
+  if progress.is_notebook_empty { <Example/> } else { <CalipersLine/> }
+  if session.game.level.is_slow() { <KeepersLog/> }
   for stretch in session.game.stretches.sorted_by(stretch => stretch.start) {
     <StretchRow stretch={stretch}/>
   }
@@ -58,6 +60,32 @@ fn building_hint() -> Text {
   "A lap here is from {level.shortest_lap} to {level.longest_lap} beats, not {span.with_commas()}."
 }
 
+view KeepersLog() {
+  live log = session.game.log()
+  live shown = worth_showing(session.bench, @log)
+
+  // A pick leaves with its beat, or there'd be nothing to press to take it back.
+  task drop_hidden_pick {
+    restart on @shown
+
+    anchor = calipers.anchor else return
+    is_in_a_stretch = session.game.stretches.any(stretch => stretch.has(anchor))
+    if not is_in_a_stretch and not @shown.any(clue => clue.beat == anchor) { calipers.put_down() }
+  }
+
+  <article class="log">
+    <header>
+      <h4>"The keeper's log, beats 1–{@log.size}"</h4>
+      <Agreement tally={tally(session.bench, @log)}/>
+    </header>
+    <Beats row="log" clues={@shown}/>
+    <p class="hint">
+      "The keeper noted these beats for you, so they count as heard and burn no candle. "
+      "Only those on which the tower or your bench strikes are shown. The rest are silent."
+    </p>
+  </article>
+}
+
 view StretchRow(stretch: Stretch) {
   live is_new = playback.is_playing(:first_hearing, stretch)
   live clues = session.game.clues_in(stretch)
@@ -72,7 +100,7 @@ view StretchRow(stretch: Stretch) {
         <PlayButton piece={:both} stretch={stretch} label="Both"/>
       </div>
     </header>
-    <Beats stretch={stretch}/>
+    <Beats row="{stretch.start}" clues={@clues} is_new={@is_new}/>
   </article>
 }
 
