@@ -80,6 +80,14 @@ pub fn Bench.strengths(self, stretch: Stretch) -> List<Int> {
   stretch.beats().map(beat => strength(wheels, beat))
 }
 
+// The beats of a stretch on which some rival strikes.
+pub fn Bench.strikes_in(self, stretch: Stretch) -> List<Size> {
+  claim result == stretch.beats().filter(beat => rivals_striking(@axles, beat) > 0)
+
+  wheels = @wheels()
+  stretch.beats().filter(beat => strength(wheels, beat) > 0)
+}
+
 pub fn Bench.mount(edit self, axle: Size, wheel: Wheel) {
   require wheel.lap <= longest_lap
   claim @axles[axle] == Rival { wheel, is_latched: false } and differs_only_on(axle, self, old self)

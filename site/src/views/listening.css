@@ -58,7 +58,17 @@
 
 .jump :global(input) { width: min(8.5rem, 28vw); }
 
-.suspects {
+/* There's always room for two lines, so that typing doesn't move the log. */
+.aim {
+  min-height: 2.4em;
+  margin-block: -4px -8px;
+  line-height: 1.2;
+}
+
+.aim p { flex: 1; }
+.forecast { color: var(--foreground); }
+
+.aim, .suspects {
   display: flex;
   align-items: center;
   gap: 8px;

@@ -34,7 +34,7 @@ view Candles() {
 }
 
 view JumpForm() {
-  var start: TypedBeat? = TypedBeat { beat: session.game.first_unheard_beat() }
+  var start = suggestion(session.game.first_unheard_beat())
   live stretch = @start.map(typed => Stretch { start: typed.beat })
   live is_free = @stretch is some(stretch) and session.game.is_free(stretch)
   live is_affordable = @is_free or session.game.can_hear_more()
@@ -47,15 +47,18 @@ view JumpForm() {
   fn listen() {
     chosen = @stretch else return
     if @is_too_soon { return }
-    if moves.listen(chosen) == :fresh {
-      @start = Beat.of(chosen.last() + 1).map(beat => TypedBeat { beat })
-    }
+    if moves.listen(chosen) == :fresh { @start = suggestion(Beat.of(chosen.last() + 1)) }
   }
 
   <form class="jump" on.submit={listen()}>
     <BeatField id="start" label="From beat" entry={edit @start}/>
     // An entry that's no beat can always be sent, so that the field can say what it takes.
-    <button class="primary" disabled={@start is not none and not @is_affordable}>
+    // But a double click mustn't be refused for the field that its first half has just emptied.
+    <button
+      class="primary"
+      disabled={@start is not none and not @is_affordable}
+      on.click={if @is_too_soon and session.game.level.is_slow() { event.prevent_default() }}
+    >
       <Icon name={icons.ear}/>"Listen"
     </button>
     <span class="price hint">
@@ -68,6 +71,34 @@ view JumpForm() {
       }
     </span>
   </form>
+  if session.game.level.is_slow() { <Aim stretch={@stretch}/> }
+}
+
+// In a slow tower, choosing where to listen is the puzzle, so the page suggests nowhere.
+fn suggestion(next: Beat?) -> TypedBeat? {
+  if session.game.level.is_slow() { none } else { TypedBeat { beat: try next } }
+}
+
+view Aim(stretch: Stretch?) {
+  <div class="aim hint">
+    <Icon name={icons.crosshair}/>
+    <p role="status">
+      if session.bench.wheels().is_empty() {
+        "Build a guess from the log. Then type a beat, to see where it would strike."
+      } else if stretch is some(chosen) {
+        <span class="forecast">{forecast(session.bench.strikes_in(chosen))}</span>
+      } else {
+        "Type a beat to see, for free, where your bench would strike. Listen there to test it."
+      }
+    </p>
+  </div>
+}
+
+fn forecast(beats: [Size]) -> Text {
+  var names = beats.map(beat => beat.with_commas())
+  last = names.pop() else return "Your bench wouldn't strike in this stretch."
+  if names.is_empty() { return "Your bench would strike on beat {last}." }
+  "Your bench would strike on beats {names.join(", ")} and {last}."
 }
 
 view Suspects(count: Int) {

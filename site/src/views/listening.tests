@@ -1,5 +1,8 @@
 import test_tabs { css, open_tab, wait }
-import ../helpers { SilentSpeaker, listen, marks, open_chapel, text_of }
+import ../helpers {
+  SilentSpeaker, build, call_midnight, listen, marks, open_chapel, open_lighthouse, open_with,
+  text_of,
+}
 import ../sound/speaker { Speaker }
 
 with test_tabs, Speaker = SilentSpeaker {}
@@ -68,4 +71,66 @@ test "a count that was cut short isn't given as exact" {
   tab = open_tab("/?tower=cathedral-1")
   listen(tab, 1)
   expect text_of(tab, ".suspects") == "More than 99 sets of wheels fit what you've heard."
+}
+
+test "a guess is aimed, tested and put right for three stars" {
+  tab = open_with("lighthouse-1", [], [(68, 10), (75, 6), (94, 2)])
+  expect text_of(tab, ".calipers")
+    == "Your wheels explain every bell. The crank will find their midnight."
+  tab.type("From beat", "121")
+  expect text_of(tab, ".forecast") == "Your bench wouldn't strike in this stretch."
+  tab.type("From beat", "146")
+  expect text_of(tab, ".forecast, .candles")
+    == "4 candles left | Your bench would strike on beats 146 and 156."
+
+  listen(tab, 146)
+  expect marks(tab, 146) == [0, 0, 0, 0, 0, 0, 1, 0, 1, 0, 0, 0]
+  expect text_of(tab, ".agreement") == "Matched | 2 unexplained 2 extra"
+  expect text_of(tab, ".suspects") == "Only one set of wheels fits. You've heard enough."
+  expect tab.value("From beat") == "" and tab.count(css(".forecast")) == 0
+  call_midnight(tab, 158_766)
+  expect tab.count(css(".earned")) == 3
+}
+
+test "a slow tower's field is empty at first and after a new stretch, with no refusal" {
+  tab = open_lighthouse()
+  expect tab.value("From beat") == "" and tab.count(css(".refusal")) == 0
+  listen(tab, 109)
+  expect tab.value("From beat") == "109"
+
+  tab.type("From beat", "146")
+  match each(1, 2, 3) {
+    1 => tab.click("Listen")
+    2 => tab.double_click("Listen")
+    else => for _ in 0..2 { tab.press("enter") }
+  }
+
+  expect tab.value("From beat") == "" and text_of(tab, ".candles") == "3 candles left"
+  expect tab.count(css(".refusal, [aria-invalid=true]")) == 0
+  wait(1s)
+  tab.click("Listen")
+  expect tab.count(css(".refusal")) == 1
+  tab.reload()
+  expect tab.value("From beat") == ""
+}
+
+test "aiming needs a beat and a wheel, follows the bench, and goes on with no candles" {
+  tab = open_with("lighthouse-1", [200, 300, 400, 500], [])
+  tab.type("From beat", "1,000")
+  expect tab.count(css(".forecast")) == 0
+  build(tab, 1, 50, 11)
+  build(tab, 2, 40, 11)
+  expect text_of(tab, ".forecast") == "Your bench would strike on beat 1,011."
+  build(tab, 3, 99, 10)
+  tab.type("First strike of wheel 1", "5")
+  expect text_of(tab, ".forecast") == "Your bench would strike on beats 1,000, 1,005 and 1,011."
+  tab.type("From beat", "999,999,999,999")
+  expect text_of(tab, ".forecast")
+    == "Your bench would strike on beats 1,000,000,000,005 and 1,000,000,000,009."
+  tab.type("From beat", "soon")
+  expect tab.count(css(".forecast")) == 0
+}
+
+test "the old levels have no aiming" {
+  expect open_with("chapel-1", [], [(6, 5)]).count(css(".aim")) == 0
 }
