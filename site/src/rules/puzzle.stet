@@ -28,6 +28,7 @@ pub proof fn a_link_names_its_puzzle(puzzle: Puzzle) {
 // Saved games and shared links name only the puzzle, so changing what this deals would spoil them.
 pub fn Puzzle.deal(self) -> Tower {
   claim suit(@level, result.wheels)
+  claim if @level is :lighthouse | :observatory { result.midnight > 10_000 }
 
   if @level == :lighthouse and @number == 1 {
     return Tower.of(lesson) else panic("the lesson keeps the rules")
@@ -99,12 +100,14 @@ fn straight_on(level: Level, tower: Tower) -> List<Clue> {
   opening.flat_map(stretch => tower.hear(stretch))
 }
 
+pub const most_sets_in_a_log = 30
+
 // The log leaves a handful of sets. Listening straight on doesn't single out the true one, and two
 // well-chosen stretches would, whichever it was.
 fn rewards_aiming(level: Level, tower: Tower) -> Bool {
-  suspects = find_suspects(level, tower.hear_up_to(level.log_size), 31)
+  suspects = find_suspects(level, tower.hear_up_to(level.log_size), most_sets_in_a_log + 1)
   heard = straight_on(level, tower)
-  6 <= suspects.size <= 30
+  6 <= suspects.size <= most_sets_in_a_log
     and suspects.count(suspect => straight_on(level, suspect) == heard) > 1
     and telling_stretches(suspects, stretches_after(level.log_size)) is not none
 }

@@ -48,6 +48,7 @@ li {
   fill: var(--brass);
 }
 
+.hindsight { flex-basis: 100%; }
 .revealed { column-gap: 8px; }
 .revealed li { flex-direction: column; }
 .revealed .hint { font-size: 0.72rem; }

@@ -2,10 +2,14 @@
 import icons { Icon }
 import ../rules/game { Star }
 import ../rules/level { Level }
-import ../rules/tower { Tower }
+import ../rules/puzzle { most_sets_in_a_log }
+import ../rules/suspects { find_suspects }
+import ../rules/telling { stretches_after, telling_stretches }
+import ../rules/tower { Clue, Tower }
 import ../state/playback
 import ../state/session
 import ./gear { Gear }
+import ./notebook { span_of }
 
 pub view Ending(tower: Tower) {
   live midnight = tower.midnight.with_commas()
@@ -42,7 +46,18 @@ pub view Ending(tower: Tower) {
         </li>
       }
     </ul>
+    if session.game.level.is_slow() {
+      <p class="hindsight hint">{hindsight(session.game.level, session.game.log())}</p>
+    }
   </section>
+}
+
+fn hindsight(level: Level, log: [Clue]) -> Text {
+  suspects = find_suspects(level, log, most_sets_in_a_log)
+  stretches = telling_stretches(suspects, stretches_after(level.log_size))
+    else panic("no slow tower is dealt without them")
+  spans = stretches.map(span_of).join(" and ")
+  "Listening to beats {spans} would have told apart all {suspects.size} sets of wheels that fit the log."
 }
 
 view Onward() {

@@ -104,7 +104,7 @@ view StretchRow(stretch: Stretch) {
   </article>
 }
 
-fn span_of(stretch: Stretch) -> Text {
+pub fn span_of(stretch: Stretch) -> Text {
   "{stretch.start.with_commas()}–{stretch.last().with_commas()}"
 }
 
