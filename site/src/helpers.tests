@@ -5,7 +5,8 @@ import ./sound/synth { Instrument, Note }
 // Its wheels have laps of 6, 11 and 14, and first strike on beats 5, 8 and 5. Midnight is beat 173.
 pub fn open_chapel() -> BrowserTab { open_tab("/?tower=chapel-1") }
 
-// Its wheels have laps of 71, 76 and 90, and first strike on beats 10, 2 and 6. Midnight is beat 158,766.
+// Its wheels have laps of 71, 76 and 90, and first strike on beats 10, 2 and 6. Midnight is beat
+// 158,766.
 pub fn open_lighthouse() -> BrowserTab { open_tab("/?tower=lighthouse-1") }
 
 // Listens to a stretch, to its end.

@@ -90,7 +90,8 @@ pub fn Game.log(self) -> List<Clue> {
 
 pub fn Game.has_heard(self, beat: Int) -> Bool {
   spec is_logged = @level is :lighthouse | :observatory and 1 <= beat <= 120
-  claim result == (is_logged or any stretch in @stretches { stretch.start <= beat < stretch.start + 12 })
+  claim result
+    == (is_logged or any stretch in @stretches { stretch.start <= beat < stretch.start + 12 })
 
   1 <= beat <= @level.log_size or @stretches.any(stretch => stretch.has(beat))
 }

@@ -63,7 +63,8 @@ pub fn marks_for(bench: Bench, clue: Clue) -> List<Mark> {
 
 // The beats of a log that are shown. Those that are left out would have had no mark.
 pub fn worth_showing(bench: Bench, log: [Clue]) -> List<Clue> {
-  claim result == log.filter(clue => clue.strength > 0 or rivals_striking(bench.axles, clue.beat) > 0)
+  claim result
+    == log.filter(clue => clue.strength > 0 or rivals_striking(bench.axles, clue.beat) > 0)
 
   wheels = bench.wheels()
   log.filter(clue => clue.strength > 0 or strength(wheels, clue.beat) > 0)

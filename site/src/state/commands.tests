@@ -25,6 +25,15 @@ test "the help opens and closes" {
   expect tab.count(role(:dialog)) == 0
 }
 
+test "the help explains the log, aiming and Next strike" {
+  tab = open_chapel()
+  tab.press("?")
+  expect tab.has_text(
+    role(:dialog),
+    each("noted beats 1 to 120", "where your bench would strike", "Next strike"),
+  )
+}
+
 test "the example's loud beat is the one that its caption names" {
   tab = open_chapel()
   expect text_of(tab, ".bells:has(svg + svg)") == "8" and tab.has_text(css("figcaption"), "beat 8")

@@ -7,7 +7,8 @@ import ../state/calipers
 import ../state/playback
 import ../state/session
 
-// Tab stops once in a row, and the arrow keys move along it. A row that's new fills in as it's played.
+// Tab stops once in a row, and the arrow keys move along it. A row that's new fills in as it's
+// played.
 pub view Beats(row: HtmlName, clues: [Clue], is_new: Bool = false) {
   // This is a beat and not a position, since the log's beats come and go with the bench's wheels.
   var last_focused: Size? = none

@@ -9,7 +9,12 @@ h2 {
   font: 600 1.5rem var(--font-heading);
 }
 
-ol {
+h3 {
+  margin-block: 14px 4px;
+  font: 600 1.2rem var(--font-heading);
+}
+
+ol, ul {
   display: grid;
   gap: 6px;
   margin-block: 14px 6px;

@@ -1,6 +1,7 @@
 import widgets/dialog
 import widgets/shortcuts
 import ../rules/game { calls_allowed }
+import ../rules/level { Level }
 import ../rules/tower { quiet_beats }
 import ../state/commands
 import ./example { Example }
@@ -33,6 +34,23 @@ pub view Help() {
         "more candles than par."
       </li>
     </ol>
+    <h3>"Slow towers"</h3>
+    <p>
+      "In a lighthouse or an observatory, most stretches are silent, so it matters where you jump."
+    </p>
+    <ul>
+      <li>
+        <b>"Read the log. "</b>
+        "The keeper has noted beats 1 to {Level.lighthouse.log_size}. They count as heard, but burn no candle. "
+        "The log shows those on which the tower or your bench strikes, and the rest are silent. "
+        "Several sets of wheels fit it, so pick its beats in pairs to build a guess."
+      </li>
+      <li>
+        <b>"Aim. "</b>
+        "Type in “From beat”, and the page says for free where your bench would strike in that stretch. "
+        "Listen where your guess would strike and another wouldn't. Two well-chosen stretches are always enough."
+      </li>
+    </ul>
     <details>
       <summary>"Keyboard"</summary>
       <shortcuts.Sheet commands={commands.all}/>
