@@ -20,6 +20,26 @@ test "the largest tower fits a phone, a tablet and a small laptop" {
   expect not tab.overflows_horizontally(css("html, .panel"))
 }
 
+test "seven levels, a full log and a wheel of 99 fit a phone and a laptop" {
+  set_time_limit(300s)
+  tab = open_with("observatory-7", [999_999_999_000], [(40, 10), (41, 6), (42, 2), (99, 20)])
+  expect tab.count(css(".log .beat")) == 19
+  for width in [340, 390, 720, 870, 1170, 1366] {
+    tab.resize(width, 800)
+    expect not tab.overflows_horizontally(css("html, .panel, nav, nav a, .log .beat"))
+    tools = tab.bounding_box(css(".tools"))
+    for link in tab.bounding_boxes(css("nav a")) {
+      expect link.x + link.width <= tools.x or link.y >= tools.y + tools.height
+    }
+
+    // Aiming mustn't move the log.
+    tab.type("From beat", "")
+    top = tab.bounding_box(css(".log")).y - tab.bounding_box(css("main")).y
+    tab.type("From beat", "121")
+    expect tab.bounding_box(css(".log")).y - tab.bounding_box(css("main")).y == top
+  }
+}
+
 test "no words stick out above or below their panel" {
   set_time_limit(300s)
   tab = open_with("cathedral-1", [1], [(31, 22)])
@@ -50,9 +70,12 @@ test "the notebook's longest sentence fits beside Undo, and doesn't move the bea
 
 test "a random series of clicks, keys and reloads doesn't break the page" {
   set_time_limit(300s)
-  tab = open_chapel()
-  listen(tab, 1)
-  build(tab, 1, 6, 5)
+  tab = if each(true, false) {
+    open_with("chapel-1", [1], [(6, 5)])
+  } else {
+    open_with("lighthouse-1", [146], [(40, 2)])
+  }
+
   tab.run_random_steps(120)
 }
 

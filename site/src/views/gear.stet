@@ -1,4 +1,4 @@
-// A picture of a wheel, with a tooth for each beat of its lap. It strikes when its peg is at the
+// A picture of a wheel, with a tooth for each beat of its lap, or for every three if it's slow. It strikes when its peg is at the
 // top.
 import math { tau }
 import ../rules/wheel { Wheel }
@@ -30,10 +30,13 @@ view Rotor(lap: Int, phase: Int) {
   }
 
   <g class="rotor" style.rotate="{(F64(@teeth_turned) * 360.0 / F64(lap)).round()}deg">
-    <g class="teeth"><circle r="34"/><polygon points={outline(lap)}/></g>
+    <g class="teeth"><circle r="34"/><polygon points={outline(teeth_for(lap))}/></g>
     <circle class="peg" cy="-29" r="7"/>
   </g>
 }
+
+// Forty teeth or more would blur into a disc.
+fn teeth_for(lap: Int) -> Int { if lap < 40 { lap } else { lap / 3 } }
 
 // Each corner of a tooth is a fraction of the way to the next tooth, and a distance from the hub.
 // A wheel with fewer than ten teeth has wider gaps instead of wider teeth.

@@ -36,7 +36,7 @@ pub view Help() {
     </ol>
     <h3>"Slow towers"</h3>
     <p>
-      "In a lighthouse or an observatory, most stretches are silent, so it matters where you jump."
+      "In a lighthouse or an observatory, many stretches are silent, so it matters where you jump."
     </p>
     <ul>
       <li>

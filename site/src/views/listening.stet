@@ -50,7 +50,7 @@ view JumpForm() {
     if moves.listen(chosen) == :fresh { @start = suggestion(Beat.of(chosen.last() + 1)) }
   }
 
-  <form class="jump" on.submit={listen()}>
+  <form class="jump" class.slow={session.game.level.is_slow()} on.submit={listen()}>
     <BeatField id="start" label="From beat" entry={edit @start}/>
     // An entry that's no beat can always be sent, so that the field can say what it takes.
     // But a double click mustn't be refused for the field that its first half has just emptied.
