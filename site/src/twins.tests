@@ -4,7 +4,6 @@ import test_tabs { BrowserTab, css, open_tab, wait }
 import ./helpers { SilentSpeaker, build, call_midnight, cell, latch_all, text_of }
 import ./rules/level { Level }
 import ./rules/puzzle { Puzzle }
-import ./rules/stretch { Stretch }
 import ./rules/tower { Tower }
 import ./rules/wheel { strength }
 import ./sound/score { beat_time }
@@ -31,6 +30,8 @@ fn play(puzzle: Puzzle, guess: Tower, miss: Int, look: fn(BrowserTab) -> List<Te
   earlier_sounds = Speaker.play.calls.size
   var seen: List<Text> = [glance(tab)]
 
+  start = puzzle.level.log_size + 1
+  if puzzle.level.is_slow() { tab.type("From beat", "{start}") }
   tab.click("Listen")
   seen.append(watch_a_stretch(tab))
   tab.type("From beat", "{guess.midnight}")
@@ -39,8 +40,8 @@ fn play(puzzle: Puzzle, guess: Tower, miss: Int, look: fn(BrowserTab) -> List<Te
     seen.push(glance(tab))
   }
 
-  tab.click(cell(1))
-  tab.hover(cell(9))
+  tab.click(cell(start))
+  tab.hover(cell(start + 8))
   seen.append(look(tab))
   tab.press("escape")
   for axle, wheel in guess.wheels {
@@ -52,7 +53,7 @@ fn play(puzzle: Puzzle, guess: Tower, miss: Int, look: fn(BrowserTab) -> List<Te
   expect tab.value("Midnight is beat") == "{guess.midnight}" and tab.is_visible("2 calls left")
   seen.append(look(tab))
   for piece in ["Tower", "Bench", "Both"] {
-    tab.click("{piece}, beats 1–12")
+    tab.click("{piece}, beats {start}–{start + 11}")
     seen.append(watch_a_stretch(tab))
   }
 
@@ -84,9 +85,9 @@ fn expect_twins_alike(level: Level, look: fn(BrowserTab) -> List<Text>) {
   numbers = twins_in(level)
   (one, other) = (Puzzle { level, number: numbers.0 }, Puzzle { level, number: numbers.1 })
   (tower, twin) = (one.deal(), other.deal())
-  expect tower.hear(Stretch { start: 1 }) == twin.hear(Stretch { start: 1 })
+  expect tower.hear_up_to(level.log_size + 12) == twin.hear_up_to(level.log_size + 12)
   expect tower.midnight != twin.midnight
-  var miss = 61
+  var miss = level.log_size + 61
   while strength(tower.wheels, miss) != 1 or strength(twin.wheels, miss) != 1 { miss += 1 }
 
   (in_one, in_other) = (play(one, tower, miss, look), play(other, tower, miss, look))
@@ -98,7 +99,7 @@ test "towers that have sounded the same read and sound the same until the end" {
   set_time_limit(300s)
 
   // The first line is the address.
-  expect_twins_alike(Level.all[each(0..5)], tab => tab.screen().lines()[1..].map(line => "{line}"))
+  expect_twins_alike(Level.all[each(0..7)], tab => tab.screen().lines()[1..].map(line => "{line}"))
 }
 
 const attributes: List<Text> = ["class", "style", "aria-label", "data-tip", "transform"]
