@@ -190,7 +190,15 @@ pub fn Bench.next_strike(self) -> Beat? {
 
   stops = @stops()
   var nearest = last_beat + 1
-  for axle in @axles {
+  for at, axle in @axles {
+    invariant @beat < nearest <= last_beat + 1
+    invariant nearest > last_beat or another_joins_in(@axles, nearest)
+    invariant every passed in @beat + 1..nearest {
+      every tried in @axles[..at] {
+        not (stops.strikes(passed) and is_striking(tried, passed) and not is_latched(tried))
+      }
+    }
+
     rival = axle else continue
     if rival.is_latched { continue }
     joint = stops.meeting(rival.wheel) else continue

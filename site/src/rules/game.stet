@@ -268,7 +268,14 @@ pub fn Game.clues(self) -> List<Clue> {
     prove heard.has(@tower.hear(stretch)[beat - stretch.start])
   }
 
-  @log() + heard + @wrong_calls()
+  log = @log()
+  prove every beat in 1..=@level.log_size {
+    any clue in log { clue.beat == beat }
+  } by {
+    prove log[beat - 1].beat == beat
+  }
+
+  log + heard + @wrong_calls()
 }
 
 pub fn Game.first_unheard_beat(self) -> Beat {

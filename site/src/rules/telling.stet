@@ -28,34 +28,128 @@ pub fn stretches_after(log_size: Size) -> List<Stretch> {
 pub fn telling_stretches(towers: [Tower], choices: [Stretch]) -> List<Stretch>? {
   claim if result is some(stretches) { 1 <= stretches.size <= 2 and tell_apart(stretches, towers) }
 
-  // There's a luck-free way within the choices just if this finds one.
   claim (result is none) == every first in choices {
     every second in choices { not tell_apart([first, second], towers) }
   }
 
-  sounds = choices.map(stretch => towers.map(tower => sound_of(tower, stretch)))
-  mixups = sounds.map(heard => pairs_alike(heard))
-  if mixups.find_where(pairs => pairs.is_empty()) is some(only) { return [choices[only]] }
-  for second in 0..choices.size {
-    for first in 0..second {
-      if mixups[first].all(((a, b)) => sounds[second][a] != sounds[second][b]) {
-        return [choices[first], choices[second]]
+  trials = choices.map(stretch => try_out(stretch, towers))
+  for i, trial in trials {
+    invariant every done in 0..i { not tell_apart([choices[done], choices[done]], towers) }
+
+    proof settles_just_if_they_tell(towers, choices[i], choices[i], trial, trial)
+    if trial.mixups.is_empty() { return [choices[i]] }
+  }
+
+  for i, second in choices {
+    invariant every a in 0..i {
+      every b in 0..i { not tell_apart([choices[a], choices[b]], towers) }
+    }
+
+    for j, first in choices[..i] {
+      invariant every done in 0..j {
+        not tell_apart([choices[done], second], towers)
+          and not tell_apart([second, choices[done]], towers)
       }
+
+      proof settles_just_if_they_tell(towers, first, second, trials[j], trials[i])
+      if trials[i].settles(trials[j]) { return [first, second] }
     }
   }
 
   none
 }
 
+// How each tower sounds in one stretch, and the positions of each two that sound the same.
+type Trial { sounds: List<List<Int>>, mixups: List<(Int, Int)> }
+
+spec fn is_trial_of(trial: Trial, stretch: Stretch, towers: [Tower]) -> Bool {
+  opaque
+  trial.sounds.size == towers.size
+    and (every a in 0..towers.size {
+      every b in 0..towers.size {
+        (trial.sounds[a] != trial.sounds[b]) == differ_in(stretch, towers[a], towers[b])
+      }
+    })
+    and lists_the_pairs_alike(trial.mixups, trial.sounds)
+}
+
+spec fn lists_the_pairs_alike(pairs: [(Int, Int)], sounds: [List<Int>]) -> Bool {
+  (every pair in pairs {
+    0 <= pair.0 < pair.1 < sounds.size and sounds[pair.0] == sounds[pair.1]
+  })
+    and every later in 0..sounds.size {
+      every earlier in 0..later {
+        sounds[earlier] != sounds[later] or pairs.has((earlier, later))
+      }
+    }
+}
+
+fn try_out(stretch: Stretch, towers: [Tower]) -> Trial {
+  claim is_trial_of(result, stretch, towers)
+
+  sounds = towers.map(tower => sound_of(tower, stretch))
+  prove every a in 0..towers.size {
+    every b in 0..towers.size {
+      (sounds[a] != sounds[b]) == differ_in(stretch, towers[a], towers[b])
+    }
+  } by {
+    sounds_differ(stretch, towers[a], towers[b])
+  }
+
+  Trial { mixups: pairs_alike(sounds), sounds }
+}
+
+// Whether this stretch tells apart all that the other mixes up.
+fn Trial.settles(self, other: Trial) -> Bool {
+  other.mixups.all(((a, b)) => @sounds[a] != @sounds[b])
+}
+
+proof fn settles_just_if_they_tell(
+  towers: [Tower],
+  a: Stretch,
+  b: Stretch,
+  first: Trial,
+  second: Trial,
+) {
+  require is_trial_of(first, a, towers) and is_trial_of(second, b, towers)
+  claim if second.settles(first) returns settles { settles == tell_apart([a, b], towers) }
+  claim tell_apart([a, b], towers) == tell_apart([b, a], towers)
+  claim if a == b { first.mixups.is_empty() == tell_apart([a, b], towers) }
+  claim if first.mixups.is_empty() { tell_apart([a], towers) }
+
+  prove every later in 0..towers.size {
+    every earlier in 0..later {
+      first.mixups.has((earlier, later)) == not differ_in(a, towers[earlier], towers[later])
+    }
+  }
+}
+
+proof fn sounds_differ(stretch: Stretch, a: Tower, b: Tower) {
+  claim (sound_of(a, stretch) != sound_of(b, stretch)) == differ_in(stretch, a, b)
+}
+
 fn sound_of(tower: Tower, stretch: Stretch) -> List<Int> {
   List.filled_by(stretch_size, i => strength(tower.wheels, stretch.start + i))
 }
 
-// The positions of each two sounds that are the same.
 fn pairs_alike(sounds: [List<Int>]) -> List<(Int, Int)> {
+  claim lists_the_pairs_alike(result, sounds)
+
   var pairs = List<(Int, Int)>()
   for later in 0..sounds.size {
+    invariant lists_the_pairs_alike(pairs, sounds[..later])
+
+    spec before = pairs
     for earlier in 0..later {
+      invariant every pair in before { pairs.has(pair) }
+      invariant every pair in pairs {
+        0 <= pair.0 < pair.1 <= later and sounds[pair.0] == sounds[pair.1]
+      }
+
+      invariant every done in 0..earlier {
+        sounds[done] != sounds[later] or pairs.has((done, later))
+      }
+
       if sounds[earlier] == sounds[later] { pairs.push((earlier, later)) }
     }
   }

@@ -1,5 +1,5 @@
-// A picture of a wheel, with a tooth for each beat of its lap, or for every three if it's slow. It strikes when its peg is at the
-// top.
+// A picture of a wheel, with a tooth for each beat of its lap, or for every three if it's slow. It
+// strikes when its peg is at the top.
 import math { tau }
 import ../rules/wheel { Wheel }
 
@@ -36,7 +36,9 @@ view Rotor(lap: Int, phase: Int) {
 }
 
 // Forty teeth or more would blur into a disc.
-fn teeth_for(lap: Int) -> Int { if lap < 40 { lap } else { lap / 3 } }
+fn teeth_for(lap: Int) -> Int {
+  if lap < 40 { lap } else { lap / 3 }
+}
 
 // Each corner of a tooth is a fraction of the way to the next tooth, and a distance from the hub.
 // A wheel with fewer than ten teeth has wider gaps instead of wider teeth.
