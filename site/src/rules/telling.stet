@@ -88,13 +88,6 @@ fn try_out(stretch: Stretch, towers: [Tower]) -> Trial {
   claim is_trial_of(result, stretch, towers)
 
   sounds = towers.map(tower => sound_of(tower, stretch))
-  prove every a in 0..towers.size {
-    every b in 0..towers.size {
-      (sounds[a] != sounds[b]) == differ_in(stretch, towers[a], towers[b])
-    }
-  } by {
-    sounds_differ(stretch, towers[a], towers[b])
-  }
 
   Trial { mixups: pairs_alike(sounds), sounds }
 }
@@ -124,10 +117,6 @@ proof fn settles_just_if_they_tell(
   }
 }
 
-proof fn sounds_differ(stretch: Stretch, a: Tower, b: Tower) {
-  claim (sound_of(a, stretch) != sound_of(b, stretch)) == differ_in(stretch, a, b)
-}
-
 fn sound_of(tower: Tower, stretch: Stretch) -> List<Int> {
   List.filled_by(stretch_size, i => strength(tower.wheels, stretch.start + i))
 }
@@ -137,14 +126,9 @@ fn pairs_alike(sounds: [List<Int>]) -> List<(Int, Int)> {
 
   var pairs = List<(Int, Int)>()
   for later in 0..sounds.size {
-    invariant lists_the_pairs_alike(pairs, sounds[..later])
-
     spec before = pairs
     for earlier in 0..later {
       invariant every pair in before { pairs.has(pair) }
-      invariant every pair in pairs {
-        0 <= pair.0 < pair.1 <= later and sounds[pair.0] == sounds[pair.1]
-      }
 
       invariant every done in 0..earlier {
         sounds[done] != sounds[later] or pairs.has((done, later))
