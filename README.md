@@ -37,8 +37,9 @@ A lighthouse has three wheels and an observatory four, with laps from 40 to 99. 
 
 - **The keeper's log** has beats 1 to 120. They count as heard for every rule, but burn no candle and don't count toward par. The page shows just those on which the tower or the bench strikes, and they can be picked like a stretch's. To hear twelve of them, listen from the first.
 - **Aiming.** "From beat" starts empty, and is emptied after each new stretch. While it holds a beat and the bench has a wheel, the page lists the beats of that stretch on which the bench would strike. That's free, and depends on the bench alone.
-- **What's dealt.** From 6 to 30 sets of wheels fit the log. Listening straight on, from 121 and 133, leaves more than one. Some two stretches tell them all apart. Midnight is after beat 10,000. The player isn't told these four, so the count and the judging of benches and calls make no use of them. Lighthouse No. 1 is a lesson, with laps of 71, 76 and 90 that first strike on beats 10, 2 and 6.
-- **The ending,** however it came, names one or two stretches that would have told apart all the sets that fit the log.
+- **What's dealt.** From 6 to 30 sets of wheels fit the log. Listening straight on, from 121 and 133, leaves more than one. Some two stretches tell them all apart. Midnight is after beat 10,000. The count, and the judging of benches and calls, make no use of these four. Lighthouse No. 1 is a lesson, with laps of 71, 76 and 90 that first strike on beats 10, 2 and 6.
+- **The ending,** however it came, names one or two stretches that would have told apart all the sets that fit the log. It looks among those that start from 121 to 360, and names just one if that's enough. A tower is dealt only if this finds some.
+- A slow wheel is drawn with a tooth for every three beats.
 
 ## What's proved
 
@@ -47,7 +48,9 @@ These hold for every call that returns. They're about the plain functions in rul
 **The tower**
 - A stretch is the chosen beat and the eleven after it, and each beat's strength is exactly the number of wheels that strike on it.
 - In every tower the laps all differ, every wheel strikes at midnight, they never all strike earlier, and midnight is after beat 60. Wheels that break one of these are refused, and others are dealt.
-- A dealt tower has its level's number of wheels and range of laps. A tower's name in a link reads back as the same level and number.
+- A dealt tower has its level's number of wheels and range of laps, and a slow one's midnight is after beat 10,000. A tower's name in a link reads back as the same level and number.
+- A slow tower's log is beats 1 to 120 with their true strengths, and no other tower has one. It burns no candle, and wherever this file says "heard", it includes the log.
+- Given some towers and a choice of stretches, the search returns one or two in which no two of those towers sound alike, and returns none only if no two of the choices would do. That it's given all the sets that fit the log is only tested.
 
 **The secret**
 - Until a game is over, it gives out neither its tower nor the strength of a beat that hasn't been heard or called.
@@ -68,6 +71,8 @@ These hold for every call that returns. They're about the plain functions in rul
 - When wheels are refused, the reason is the first that applies of a repeated lap, never meeting, and meeting by beat 60, and the beat that's given is their first meeting.
 - A beat has one mark for each of the tower's strikes, besides the bench's extras. The unexplained and the extra marks are exactly the strikes that the bench has too few and too many, and a mark only names a rival that strikes there.
 - A latched wheel is always striking where the crank stands. A turn goes to the nearest beat in its direction on which all the latched wheels strike, or stays if there's none, and changes no wheel or latch. Turning back undoes it.
+- Next strike goes to the nearest later beat on which all the latched wheels and an unlatched one strike, or stays if there's none up to 999,999,999,999. It changes no wheel or latch.
+- Aiming lists exactly the beats of the stretch on which a rival strikes, and is given only the bench. The log's beats that are shown are exactly those on which the tower or a rival strikes, in order.
 - Mounting, removing or latching a wheel leaves the crank and the other axles alone. Rewinding goes to beat 1 and lifts the latches, and keeps the wheels.
 
 **Saves**
@@ -76,15 +81,17 @@ These hold for every call that returns. They're about the plain functions in rul
 
 ## What's checked as it runs
 
-- Each deal counts the sets of wheels that fit the first stretches, up to par, and deals again unless there's just one. The count itself is only tested.
+- Each deal at the first five levels counts the sets of wheels that fit the first stretches, up to par, and deals again unless there's just one. The count itself is only tested.
+- Each deal of a slow tower, but for the lesson, finds the sets that fit the log, and deals again unless there are from 6 to 30, listening straight on leaves more than one, and one or two stretches tell them all apart. Finding the sets is only tested.
 - A save is checked as it's read. A tower whose record is damaged starts afresh, and the others are kept. If the text isn't a JSON list of records at all, every tower starts afresh. Either way, the browser keeps the old text under another key, if there's room.
 
 ## What's only tested
 
 - That the code never panics or hangs, and so that dealing ends.
-- The count of sets that fit agrees with a separate, plain solver, on 60 games at each level. Both agree with trying every set of three wheels. The abbeys have at least two stretches heard and the cathedrals three, to keep the solver quick. In 150 chapels and 150 guildhalls, the count after a wrong call agrees with replaying the game in each set.
-- Within par, that solver finds the dealt wheels and no others, for the first 20 towers of each level.
-- The wheels of each level's first 1,000 towers, and of 999 more, stay as they were dealt. The page itself deals 15 chosen towers the same way, and opens a save in today's format.
+- The sets that fit, and their count, agree with a separate, plain solver, on 60 games at each level. Both agree with trying every set of three wheels. The abbeys have at least two stretches heard and the cathedrals three, to keep the solver quick. In 150 chapels and 150 guildhalls, the count after a wrong call agrees with replaying the game in each set.
+- Within par, that solver finds the dealt wheels and no others, for the first 20 towers of the first five levels. By its sets, 41 towers of each slow level keep the four rules of what's dealt, the lesson among them, and the stretches that ten endings name tell them all apart.
+- Next strike agrees with turning the crank by hand, on 2,000 drawn benches.
+- The wheels of each level's first 1,000 towers, and of 999 more, stay as they were dealt, or at a slow level the first 100 and 99 more. The page itself deals 21 chosen towers the same way, and opens a save in today's format.
 - The page's words, controls and notes are the same in a pair of towers that have sounded the same, at each level, through a game that stops just short of the last call. For the gatehouses, every element's classes, styles and labels are compared too, at two points in that game.
 - The notebook, the crank and the call form encourage a full, matching bench just when it keeps the rules, on chapel benches of every kind that are judged by trying each beat.
 - The crank advises listening just while the form would take a new stretch and the page isn't saying that you've heard enough, after every move of 12 drawn games.
@@ -95,6 +102,6 @@ These hold for every call that returns. They're about the plain functions in rul
 
 ## The code
 
-In site/src, rules/ has the game as plain functions with their claims, sound/ has the synthesizer, state/ has the vars, and views/ draws them. Saves and links name a tower only by its level and number, so don't change what rules/puzzle.stet deals.
+In site/src, rules/ has the game as plain functions with their claims, sound/ has the synthesizer, state/ has the vars, and views/ draws them. Saves and links name a tower only by its level and number, so don't change what rules/puzzle.stet deals, or the stretches that rules/telling.stet offers it.
 
-The page uses Stet's look, icons, dialog, toasts, tooltips, shortcuts and list_keys. It leaves out tabs, since the levels are links with their own addresses, and data_table, since a stretch is a strip of buttons with nothing to sort or filter. A beat's field draws its own refusal, since Stet's messages for forms would add 5 KB more to the download.
+The page uses Stet's look, icons, dialog, toasts, tooltips, shortcuts and list_keys. It leaves out tabs, since the levels are links with their own addresses, and data_table, since a stretch or the log is a strip of buttons with nothing to sort or filter. A beat's field draws its own refusal, since Stet's messages for forms would add 5 KB more to the download.
