@@ -15,3 +15,5 @@ pub live suspects: Int? = if @is_notebook_empty or session.game.is_over() {
 }
 
 pub live has_heard_enough = @suspects == 1
+
+pub live could_listening_help = session.game.can_hear_more() and not @has_heard_enough

@@ -64,7 +64,7 @@ fn advice(bench: Bench, clues: [Clue]) -> Text {
 }
 
 fn finding_the_rest() -> Text {
-  if session.game.can_hear_more() and not progress.has_heard_enough {
+  if progress.could_listening_help {
     "Listen further to catch the rest."
   } else {
     "If yours are right, the rest are silent on every beat you've heard."

@@ -88,7 +88,8 @@ view Aim(stretch: Stretch?) {
       } else if stretch is some(chosen) {
         <span class="forecast">{forecast(session.bench.strikes_in(chosen))}</span>
       } else {
-        "Type a beat to see, for free, where your bench would strike. Listen there to test it."
+        "Type a beat to see, for free, where your bench would strike."
+        if progress.could_listening_help { " Listen there to test it." }
       }
     </p>
   </div>

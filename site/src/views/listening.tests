@@ -131,6 +131,13 @@ test "aiming needs a beat and a wheel, follows the bench, and goes on with no ca
   expect tab.count(css(".forecast")) == 0
 }
 
+test "aiming advises a listen only while one is allowed and still needed" {
+  starts: List<List<Int>> = [[121], [146], [121, 122, 123, 124]]
+  game = each(0..3)
+  tab = open_with("lighthouse-1", starts[game], [(76, 2)])
+  expect text_of(tab, ".aim").ends_with("Listen there to test it.") == (game == 0)
+}
+
 test "the old levels have no aiming" {
   expect open_with("chapel-1", [], [(6, 5)]).count(css(".aim")) == 0
 }
