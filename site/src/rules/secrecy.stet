@@ -68,6 +68,17 @@ pub fn listening_tells_only_its_stretch(
 
   has_same_answer = a.listen(stretch) == b.listen(stretch)
   sounds_the_same = a.clues_in(stretch) == b.clues_in(stretch)
+
+  // Saying this of each beat saves a long search.
+  prove every beat in stretch.start..stretch.start + 12 {
+    if a.tower.hear(stretch) == b.tower.hear(stretch) {
+      strength(a.tower.wheels, beat) == strength(b.tower.wheels, beat)
+    }
+  } by {
+    prove a.tower.hear(stretch)[beat - stretch.start].beat == beat
+    prove b.tower.hear(stretch)[beat - stretch.start].beat == beat
+  }
+
   proof_only(
     if old are_alike(a, b) {
       has_same_answer and if sounds_the_same { are_alike(a, b) }
