@@ -31,6 +31,13 @@ Games are saved in the browser, in one save for all the towers. That has three l
 
 An address such as `?tower=abbey-7` is the same tower for everyone. Press `?` for help and the keys.
 
+### The tower answers the crank
+
+Under the crank's beat is a line such as "Tower: 2 strikes. Bench: silent.", which keeps up with the bench and with what you hear. Each turn of the crank sounds that same line, with the tower on the left and the bench on the right, as in "Both". Nothing else makes it sound, and cranking never burns a candle or spends a call.
+
+- **The tower answers only on a beat that you already know:** one in a stretch or the log, one that you've wrongly called, or any beat once the game is over. On any other, the line says "Tower: not heard yet.", and the bench sounds alone, in the middle, so that it isn't taken for a silent tower. Otherwise the crank would play the whole tower for no candles, and confirm a midnight for no call.
+- A turn with nowhere to go, such as Rewind on beat 1, sounds the beat that it stays on. Next strike then does nothing.
+
 ### Slow towers
 
 A lighthouse has three wheels and an observatory four, with laps from 40 to 99. Each has four candles and a par of two.
