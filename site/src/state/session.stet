@@ -6,6 +6,7 @@ import ../rules/bench { Bench }
 import ../rules/game { Game }
 import ../rules/journal { Journal, Visit }
 import ../rules/puzzle { Puzzle }
+import ../rules/reading { Reading }
 import ../rules/wheel { Wheel }
 
 live saved = storage.slot("chime-tower-journal", Journal {}, from_text: Journal.from_text)
@@ -19,6 +20,7 @@ live tower = @puzzle.deal()
 live visit = @journal.visit_to(@puzzle)
 pub live game = @visit.resume(@tower)
 pub live bench = @visit.bench
+pub live reading = Reading.at_the_crank(@game, @bench)
 
 // A move is made on the newest save, which this tab may not have heard of yet.
 pub fn change_game<R: Owned>(change: pure fn(edit Game) -> R) -> R {

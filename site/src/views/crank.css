@@ -10,7 +10,7 @@
 
 .aligned { box-shadow: 0 0 0 1px var(--brass), 0 0 18px #f2c26533; }
 
-.position {
+.dial {
   grid-column: 1 / -1;
   color: var(--muted-foreground);
   text-align: center;

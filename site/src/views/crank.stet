@@ -2,6 +2,7 @@
 import icons { Icon }
 import ../rules/appraisal { appraise, prediction }
 import ../rules/bench { Bench }
+import ../rules/reading { Reading }
 import ../rules/tower { Clue, Flaw }
 import ../rules/wheel { unison }
 import ../state/moves
@@ -12,7 +13,10 @@ pub view Crank() {
   live stride = session.bench.stride().with_commas()
 
   <div class="crank" class.aligned={prediction(session.bench, session.game.clues()) is not none}>
-    <p class="position" role="status">"Bench at beat " <b>{session.bench.beat.with_commas()}</b></p>
+    <div class="dial" role="status" aria-atomic="true">
+      <p class="position">"Bench at beat " <b>{session.bench.beat.with_commas()}</b></p>
+      <p class="reading hint">{describe(session.reading)}</p>
+    </div>
     <button
       class="ghost icon"
       aria-label="Rewind"
@@ -47,6 +51,15 @@ pub view Crank() {
     </button>
   </div>
   <p class="crank-hint hint">{advice(session.bench, session.game.clues())}</p>
+}
+
+fn describe(reading: Reading) -> Text {
+  tower = reading.tower.map(strikes => in_words(strikes)) else "not heard yet"
+  "Tower: {tower}. Bench: {in_words(reading.bench)}."
+}
+
+fn in_words(strikes: Int) -> Text {
+  if strikes == 0 { "silent" } else { strikes.with_noun("strike", "strikes") }
 }
 
 // This warns of a wrong bench first, since cranking one leads to a wasted call.

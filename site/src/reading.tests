@@ -1,0 +1,105 @@
+// The tower's answer to the crank.
+import test_tabs { BrowserTab, css, role }
+import ./helpers { SilentSpeaker, build, call_midnight, listen, open_with, text_of }
+import ./sound/speaker { Speaker }
+
+with test_tabs, Speaker = SilentSpeaker {}
+
+fn expect_line(tab: BrowserTab, beat: Int, line: Str) {
+  expect text_of(tab, ".position, .reading") == "Bench at beat {beat.with_commas()} | {line}"
+}
+
+fn on_the_chapels_first_strike() -> BrowserTab {
+  tab = open_with("chapel-1", [1], [(6, 5)])
+  expect_line(tab, 1, "Tower: silent. Bench: silent.")
+  tab.click("Next strike")
+  tab
+}
+
+test "the tower answers Next strike, and that costs nothing" {
+  tab = on_the_chapels_first_strike()
+  expect_line(tab, 5, "Tower: 2 strikes. Bench: 1 strike.")
+  expect text_of(tab, ".candles, .calls") == "3 candles left | 3 calls left"
+}
+
+test "the tower answers the crank forward and back" {
+  tab = on_the_chapels_first_strike()
+  for _ in 0..3 { tab.press("c") }
+  expect_line(tab, 8, "Tower: 1 strike. Bench: silent.")
+  tab.click("Crank back")
+  expect_line(tab, 7, "Tower: silent. Bench: silent.")
+}
+
+test "the line keeps up with the wheels and survives a reload, without a sound" {
+  tab = on_the_chapels_first_strike()
+  for _ in 0..3 { tab.click("Crank +1") }
+  sounds = Speaker.play.calls.size
+  build(tab, 2, 11, 8)
+  expect_line(tab, 8, "Tower: 1 strike. Bench: 1 strike.")
+  tab.reload()
+  expect_line(tab, 8, "Tower: 1 strike. Bench: 1 strike.")
+  tab.type("First strike of wheel 1", "2")
+  expect_line(tab, 8, "Tower: 1 strike. Bench: 2 strikes.")
+  tab.click("Remove wheel 2")
+  expect_line(tab, 8, "Tower: 1 strike. Bench: 1 strike.")
+  expect Speaker.play.calls[sounds..].all(call => call.args.notes.is_empty())
+}
+
+test "Next strike steps through the keeper's log" {
+  tab = open_with("lighthouse-1", [], [(40, 2)])
+  tab.click("Next strike")
+  expect_line(tab, 2, "Tower: 1 strike. Bench: 1 strike.")
+  tab.click("Next strike")
+  expect_line(tab, 42, "Tower: silent. Bench: 1 strike.")
+  tab.click("Rewind")
+  expect_line(tab, 1, "Tower: silent. Bench: silent.")
+  expect text_of(tab, ".candles, .suspects")
+    == "4 candles left | 6 sets of wheels fit what you've heard."
+}
+
+fn on_the_chapels_midnight(heard: [Int]) -> BrowserTab {
+  tab = open_with("chapel-1", heard, [(6, 5), (11, 8), (14, 5)])
+  for button in ["Next strike", "Latch wheel 1", "Latch wheel 3", "Next strike"] {
+    tab.click(button)
+  }
+
+  tab
+}
+
+test "cranking to a midnight that's been heard doesn't win until it's called" {
+  tab = on_the_chapels_midnight([1, 168])
+  expect_line(tab, 173, "Tower: 3 strikes. Bench: 3 strikes.")
+  tab.click("Latch wheel 2")
+  expect tab.value("Midnight is beat") == "173" and tab.count(css(".ending")) == 0
+  expect text_of(tab, ".candles, .calls") == "2 candles left | 3 calls left"
+  tab.click("Call midnight")
+  expect text_of(tab, ".ending h3") == "Midnight, on beat 173!"
+}
+
+test "the crank doesn't confirm a midnight that hasn't been heard" {
+  tab = on_the_chapels_midnight([1])
+  expect_line(tab, 173, "Tower: not heard yet. Bench: 3 strikes.")
+  tab.click("Latch wheel 2")
+  expect tab.value("Midnight is beat") == "173"
+}
+
+test "the tower answers on a beat once it's heard or wrongly called, or the game is over" {
+  tab = open_with("lighthouse-1", [], [(76, 2)])
+  for _ in 0..3 { tab.click("Next strike") }
+  expect_line(tab, 154, "Tower: not heard yet. Bench: 1 strike.")
+  match each(0..4) {
+    0 => listen(tab, 143)
+    1 => call_midnight(tab, 154)
+    2 => call_midnight(tab, 158_766)
+    else => for button in ["Give up", "Show the wheels"] { tab.click(button) }
+  }
+
+  expect_line(tab, 154, "Tower: 1 strike. Bench: 1 strike.")
+}
+
+test "a screen reader is given the beat and the line together" {
+  tab = on_the_chapels_first_strike()
+  expect tab.texts(role(:status)).count(words => words.contains("Bench at beat")) == 1
+  expect text_of(tab, "[role=status][aria-atomic=true] > p")
+    == "Bench at beat 5 | Tower: 2 strikes. Bench: 1 strike."
+}
