@@ -1,12 +1,30 @@
 // The tower's answer to the crank.
 import test_tabs { BrowserTab, css, role }
-import ./helpers { SilentSpeaker, build, call_midnight, listen, open_with, text_of }
+import ./helpers { SilentSpeaker, build, call_midnight, listen, open_chapel, open_with, text_of }
 import ./sound/speaker { Speaker }
+import ./sound/synth { Note, record }
 
 with test_tabs, Speaker = SilentSpeaker {}
 
 fn expect_line(tab: BrowserTab, beat: Int, line: Str) {
   expect text_of(tab, ".position, .reading") == "Bench at beat {beat.with_commas()} | {line}"
+}
+
+fn last_notes() -> List<Note> {
+  call = Speaker.play.calls.last() else panic("nothing was played")
+  call.args.notes
+}
+
+// What last sounded, apart from the clock's tick, all of which has to start at once.
+fn last_strikes() -> Text {
+  expect last_notes().all(note => note.at == 0.0)
+  strikes = last_notes().filter(note => note.instrument != :tick)
+  strikes.map(note => describe(note)).join(", ")
+}
+
+fn describe(note: Note) -> Text {
+  side = if note.pan < 0.5 { "left" } else if note.pan > 0.5 { "right" } else { "middle" }
+  "{note.instrument.name} {(note.volume / 0.12).to_fixed(0)} {side}"
 }
 
 fn on_the_chapels_first_strike() -> BrowserTab {
@@ -19,6 +37,7 @@ fn on_the_chapels_first_strike() -> BrowserTab {
 test "the tower answers Next strike, and that costs nothing" {
   tab = on_the_chapels_first_strike()
   expect_line(tab, 5, "Tower: 2 strikes. Bench: 1 strike.")
+  expect last_strikes() == "bell 2 left, marimba 1 right"
   expect text_of(tab, ".candles, .calls") == "3 candles left | 3 calls left"
 }
 
@@ -26,8 +45,10 @@ test "the tower answers the crank forward and back" {
   tab = on_the_chapels_first_strike()
   for _ in 0..3 { tab.press("c") }
   expect_line(tab, 8, "Tower: 1 strike. Bench: silent.")
+  expect last_strikes() == "bell 1 left"
   tab.click("Crank back")
   expect_line(tab, 7, "Tower: silent. Bench: silent.")
+  expect last_strikes() == ""
 }
 
 test "the line keeps up with the wheels and survives a reload, without a sound" {
@@ -49,10 +70,13 @@ test "Next strike steps through the keeper's log" {
   tab = open_with("lighthouse-1", [], [(40, 2)])
   tab.click("Next strike")
   expect_line(tab, 2, "Tower: 1 strike. Bench: 1 strike.")
+  expect last_strikes() == "bell 1 left, marimba 1 right"
   tab.click("Next strike")
   expect_line(tab, 42, "Tower: silent. Bench: 1 strike.")
+  expect last_strikes() == "marimba 1 right"
   tab.click("Rewind")
   expect_line(tab, 1, "Tower: silent. Bench: silent.")
+  expect last_strikes() == ""
   expect text_of(tab, ".candles, .suspects")
     == "4 candles left | 6 sets of wheels fit what you've heard."
 }
@@ -69,6 +93,9 @@ fn on_the_chapels_midnight(heard: [Int]) -> BrowserTab {
 test "cranking to a midnight that's been heard doesn't win until it's called" {
   tab = on_the_chapels_midnight([1, 168])
   expect_line(tab, 173, "Tower: 3 strikes. Bench: 3 strikes.")
+  expect last_strikes() == "bell 3 left, marimba 3 right"
+  recording = record(last_notes())
+  expect (recording.left + recording.right).all(sample => sample.abs() < 1.0)
   tab.click("Latch wheel 2")
   expect tab.value("Midnight is beat") == "173" and tab.count(css(".ending")) == 0
   expect text_of(tab, ".candles, .calls") == "2 candles left | 3 calls left"
@@ -79,6 +106,7 @@ test "cranking to a midnight that's been heard doesn't win until it's called" {
 test "the crank doesn't confirm a midnight that hasn't been heard" {
   tab = on_the_chapels_midnight([1])
   expect_line(tab, 173, "Tower: not heard yet. Bench: 3 strikes.")
+  expect last_strikes() == "marimba 3 middle"
   tab.click("Latch wheel 2")
   expect tab.value("Midnight is beat") == "173"
 }
@@ -95,6 +123,19 @@ test "the tower answers on a beat once it's heard or wrongly called, or the game
   }
 
   expect_line(tab, 154, "Tower: 1 strike. Bench: 1 strike.")
+  for button in ["Crank +1", "Crank back"] { tab.click(button) }
+  expect last_strikes() == "bell 1 left, marimba 1 right"
+}
+
+test "a muted crank shows the same lines, and sounds nothing" {
+  tab = open_chapel()
+  tab.click("Mute")
+  listen(tab, 1)
+  build(tab, 1, 6, 5)
+  expect_line(tab, 1, "Tower: silent. Bench: silent.")
+  tab.click("Next strike")
+  expect_line(tab, 5, "Tower: 2 strikes. Bench: 1 strike.")
+  expect Speaker.play.calls.all(call => call.args.notes.is_empty())
 }
 
 test "a screen reader is given the beat and the line together" {

@@ -1,4 +1,5 @@
 // Turns the strengths of beats into notes.
+import ../rules/reading { Reading }
 import ./synth { Instrument, Note }
 
 pub const beat_time = 440ms
@@ -21,6 +22,14 @@ pub fn solo(voice: Voice, strengths: [Int]) -> List<Note> {
 // The tower is on the left and the bench on the right, so a difference leans to one ear.
 pub fn duet(tower: [Int], bench: [Int]) -> List<Note> {
   ticks(tower.size) + strikes(:tower, tower, 0.1) + strikes(:bench, bench, 0.9)
+}
+
+// Where the tower isn't known, the bench plays alone, since a duet would say that it's silent.
+pub fn of_reading(reading: Reading) -> List<Note> {
+  match reading.tower {
+    some(tower) => duet([tower], [reading.bench])
+    none => solo(:bench, [reading.bench])
+  }
 }
 
 // These are two of the Westminster changes, in the chime's own key.

@@ -2,7 +2,7 @@
 import ../rules/bench { Bench }
 import ../rules/game { Hearing, Verdict }
 import ../rules/stretch { Beat, Stretch }
-import ../rules/wheel { strength }
+import ../sound/score
 import ./playback
 import ./session
 
@@ -19,7 +19,7 @@ pub fn listen(stretch: Stretch) -> Hearing {
 
 pub fn crank(turn: pure fn(edit Bench)) {
   session.change_bench(turn)
-  playback.strike(:bench, strength(session.bench.wheels(), session.bench.beat))
+  playback.strike(score.of_reading(session.reading))
 }
 
 pub fn crank_to_next_strike() {
@@ -31,7 +31,8 @@ pub fn call(beat: Beat) -> Verdict {
   if session.game.is_over() {
     show_ending()
   } else if verdict == :wrong {
-    playback.strike(:tower, session.game.known_strength(beat) else panic("it was just called"))
+    strength = session.game.known_strength(beat) else panic("it was just called")
+    playback.strike(score.solo(:tower, [strength]))
   }
 
   verdict

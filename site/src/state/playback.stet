@@ -2,7 +2,7 @@
 import storage
 import ../rules/stretch { Stretch, stretch_size }
 import ../rules/tower { Tower }
-import ../sound/score { Voice, beat_time }
+import ../sound/score { beat_time }
 import ../sound/speaker { Speaker }
 import ../sound/synth { Note }
 import ./session
@@ -52,9 +52,9 @@ pub fn play_finale() {
 }
 
 // Sounds a single beat.
-pub fn strike(voice: Voice, strength: Int) {
+pub fn strike(notes: [Note]) {
   stop()
-  sound(score.solo(voice, [strength]))
+  sound(notes)
 }
 
 pub fn stop() {
