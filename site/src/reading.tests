@@ -1,6 +1,10 @@
 // The tower's answer to the crank.
+import random
 import test_tabs { BrowserTab, css, role }
 import ./helpers { SilentSpeaker, build, call_midnight, listen, open_chapel, open_with, text_of }
+import ./rules/level { Level }
+import ./rules/puzzle { Puzzle }
+import ./rules/wheel { Wheel }
 import ./sound/speaker { Speaker }
 import ./sound/synth { Note, record }
 
@@ -143,4 +147,55 @@ test "a screen reader is given the beat and the line together" {
   expect tab.texts(role(:status)).count(words => words.contains("Bench at beat")) == 1
   expect text_of(tab, "[role=status][aria-atomic=true] > p")
     == "Bench at beat 5 | Tower: 2 strikes. Bench: 1 strike."
+}
+
+fn count_by_hand(wheels: [Wheel], beat: Int) -> Int {
+  wheels.count(wheel => beat % wheel.lap == wheel.first % wheel.lap)
+}
+
+table spelled(strikes: Int?) -> Text {
+  none    => "not heard yet"
+  some(0) => "silent"
+  some(1) => "1 strike"
+  some(n) => "{n} strikes"
+}
+
+fn strikes_for(tower: Int?, bench: Int) -> Text {
+  var strikes = List<Text>()
+  if tower is some(count) and count > 0 { strikes.push("bell {count} left") }
+  if bench > 0 {
+    strikes.push("marimba {bench} {if tower is none { "middle" } else { "right" }}")
+  }
+
+  strikes.join(", ")
+}
+
+test "at every level, each turn shows and sounds just what's known to be true, for free" {
+  set_time_limit(300s)
+  level = Level.all[each(0..7)]
+  var rng = random.new(Int(level))
+  puzzle = Puzzle { level, number: rng.between(2, 999_999) }
+  hidden = puzzle.deal().wheels
+
+  // One rival is the tower's, and the other needn't be. The stretch leaves a gap after any log.
+  rivals = [hidden[0], Wheel { lap: level.shortest_lap, first: 2 }]
+  start = level.log_size + 4
+  tab = open_with(puzzle.code(), [start], rivals.map(wheel => (wheel.lap, wheel.first)))
+  left = text_of(tab, ".candles, .calls, .suspects")
+  tab.focus("Mute")
+  for turn in 0..60 {
+    if turn % 20 == 19 {
+      tab.click("Rewind")
+    } else {
+      tab.press(["c", "c", "x", "n"][rng.below(4)])
+    }
+
+    beat = text_of(tab, ".position b").replace(",", "").to_int() else panic("it isn't a beat")
+    is_known = beat <= level.log_size or start <= beat < start + 12
+    tower: Int? = if is_known { count_by_hand(hidden, beat) } else { none }
+    bench = count_by_hand(rivals, beat)
+    expect text_of(tab, ".reading") == "Tower: {spelled(tower)}. Bench: {spelled(bench)}."
+    expect last_strikes() == strikes_for(tower, bench)
+    expect text_of(tab, ".candles, .calls, .suspects") == left
+  }
 }
