@@ -34,6 +34,12 @@ test "the help explains the log, aiming and Next strike" {
   )
 }
 
+test "the help explains the tower's answer to the crank, and where there's none" {
+  tab = open_chapel()
+  tab.press("?")
+  expect tab.has_text(role(:dialog), each("answers each turn", "only on beats that you've heard"))
+}
+
 test "the example's loud beat is the one that its caption names" {
   tab = open_chapel()
   expect text_of(tab, ".bells:has(svg + svg)") == "8" and tab.has_text(css("figcaption"), "beat 8")

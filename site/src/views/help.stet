@@ -25,7 +25,10 @@ pub view Help() {
       <li>
         <b>"Crank. "</b>
         "Latch each wheel as it strikes, and the crank takes longer and longer strides. "
-        "Next strike cranks on until an unlatched wheel strikes. Or work it out on paper."
+        "Next strike cranks on until an unlatched wheel strikes. Or work it out on paper. "
+        "The tower answers each turn for free, in your left ear, and a line under the crank's beat "
+        "counts its strikes and your bench's. Until the game is over, it answers only on beats that "
+        "you've heard."
       </li>
       <li>
         <b>"Call midnight. "</b>
