@@ -149,6 +149,31 @@ test "a screen reader is given the beat and the line together" {
     == "Bench at beat 5 | Tower: 2 strikes. Bench: 1 strike."
 }
 
+// These are measured from the crank, since a click may scroll the page.
+fn button_places(tab: BrowserTab) -> List<(F64, F64)> {
+  crank = tab.bounding_box(css(".crank"))
+  tab.bounding_boxes(css(".crank button")).map(box => (box.x - crank.x, box.y - crank.y))
+}
+
+test "the line fits a phone, and the crank's buttons stay put as it changes" {
+  set_time_limit(300s)
+  tab = open_with("cathedral-1", [2], List.filled(6, (12, 2)))
+  for width in [320, 390, 1366] {
+    tab.resize(width, 800)
+    tab.click("Rewind")
+    expect_line(tab, 1, "Tower: not heard yet. Bench: silent.")
+    places = button_places(tab)
+    for button in ["Next strike", "Crank +1", "Next strike"] {
+      tab.click(button)
+      expect button_places(tab) == places
+      expect not tab.overflows_horizontally(css("html, .panel, .crank, .reading"))
+    }
+
+    // No line is longer than this one.
+    expect_line(tab, 14, "Tower: not heard yet. Bench: 6 strikes.")
+  }
+}
+
 fn count_by_hand(wheels: [Wheel], beat: Int) -> Int {
   wheels.count(wheel => beat % wheel.lap == wheel.first % wheel.lap)
 }
