@@ -33,7 +33,7 @@ An address such as `?tower=abbey-7` is the same tower for everyone. Press `?` fo
 
 ### The tower answers the crank
 
-Under the crank's beat is a line such as "Tower: 2 strikes. Bench: silent.", which keeps up with the bench and with what you hear. Each turn of the crank sounds that same line, with the tower on the left and the bench on the right, as in "Both". Nothing else makes it sound, and cranking never burns a candle or spends a call.
+Under the crank's beat is a line such as "Tower: 2 strikes. Bench: silent.", which keeps up with the bench and with what you hear. Each turn of the crank sounds that same line, with the tower on the left and the bench on the right, as in "Both". Changing a wheel or reloading makes no sound, and cranking never burns a candle or spends a call.
 
 - **The tower answers only on a beat that you already know:** one in a stretch or the log, one that you've wrongly called, or any beat once the game is over. On any other, the line says "Tower: not heard yet.", and the bench sounds alone, in the middle, so that it isn't taken for a silent tower. Otherwise the crank would play the whole tower for no candles, and confirm a midnight for no call.
 - A turn with nowhere to go, such as Rewind on beat 1, sounds the beat that it stays on. Next strike then does nothing.
@@ -79,6 +79,7 @@ These hold for every call that returns. They're about the plain functions in rul
 - A beat has one mark for each of the tower's strikes, besides the bench's extras. The unexplained and the extra marks are exactly the strikes that the bench has too few and too many, and a mark only names a rival that strikes there.
 - A latched wheel is always striking where the crank stands. A turn goes to the nearest beat in its direction on which all the latched wheels strike, or stays if there's none, and changes no wheel or latch. Turning back undoes it.
 - Next strike goes to the nearest later beat on which all the latched wheels and an unlatched one strike, or stays if there's none up to 999,999,999,999. It changes no wheel or latch.
+- The counts for the crank's beat are exactly the numbers of the tower's wheels and of rivals that strike on it. The tower's is given if and only if that beat has been heard or called, or the game is over. So until the end, no bench on any beat tells apart two towers that have sounded the same. Turning the counts into the line and the sound is only tested.
 - Aiming lists exactly the beats of the stretch on which a rival strikes, and is given only the bench. The log's beats that are shown are exactly those on which the tower or a rival strikes, in order.
 - Mounting, removing or latching a wheel leaves the crank and the other axles alone. Rewinding goes to beat 1 and lifts the latches, and keeps the wheels.
 
@@ -98,6 +99,7 @@ These hold for every call that returns. They're about the plain functions in rul
 - The sets that fit, and their count, agree with a separate, plain solver, on 60 games at each level. Both agree with trying every set of three wheels. The abbeys have at least two stretches heard and the cathedrals three, to keep the solver quick. In 150 chapels and 150 guildhalls, the count after a wrong call agrees with replaying the game in each set.
 - Within par, that solver finds the dealt wheels and no others, for the first 20 towers of the first five levels. By its sets, 41 towers of each slow level keep the four rules of what's dealt, the lesson among them, and the stretches that ten endings name tell them all apart.
 - Next strike agrees with turning the crank by hand, on 2,000 drawn benches.
+- The crank's line and its sound agree with a count by hand, and so with each other, and cranking costs no candle or call, through 60 drawn turns at each level. The line fits from 320 pixels up without moving the crank's buttons. It's in one status region with the beat, but nobody has tried that with a screen reader.
 - The wheels of each level's first 1,000 towers, and of 999 more, stay as they were dealt, or at a slow level the first 100 and 99 more. The page itself deals 21 chosen towers the same way, and opens a save in today's format.
 - The page's words, controls and notes are the same in a pair of towers that have sounded the same, at each level, through a game that stops just short of the last call. For the gatehouses, every element's classes, styles and labels are compared too, at two points in that game.
 - The notebook, the crank and the call form encourage a full, matching bench just when it keeps the rules, on chapel benches of every kind that are judged by trying each beat.
