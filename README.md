@@ -50,42 +50,52 @@ A lighthouse has three wheels and an observatory four, with laps from 40 to 99. 
 
 ## What's proved
 
-These hold for every call that returns. They're about the plain functions in rules/, and stop there: that a button calls the right one, and that the page shows its answer, are only tested.
+The proofs cover the game's rules, in rules/, whenever that code finishes. That each button uses the right rule, and that the page shows and sounds its answer, are only tested. So is the count of the sets of wheels that fit, and with it "You've heard enough". Below, "heard" includes a slow tower's log.
 
 **The tower**
 - A stretch is the chosen beat and the eleven after it, and each beat's strength is exactly the number of wheels that strike on it.
-- In every tower the laps all differ, every wheel strikes at midnight, they never all strike earlier, and midnight is after beat 60. Wheels that break one of these are refused, and others are dealt.
-- A dealt tower has its level's number of wheels and range of laps, and a slow one's midnight is after beat 10,000. A tower's name in a link reads back as the same level and number.
-- A slow tower's log is beats 1 to 120 with their true strengths, and no other tower has one. It burns no candle, and wherever this file says "heard", it includes the log.
-- Given some towers and a choice of stretches, the search returns one or two in which no two of those towers sound alike, and returns none only if no two of the choices would do. That it's given all the sets that fit the log is only tested.
+- Every tower keeps these rules: its laps all differ, and its wheels do all strike together, but not by beat 60. Its midnight is the first beat on which they do.
+- A dealt tower has its level's number of wheels and range of laps, and a slow one's midnight is after beat 10,000.
+- A tower's name in a link reads back as the same level and number.
+- A slow tower's log is beats 1 to 120 with their true strengths, and burns no candle. No other tower has one.
+- The one or two stretches that a slow tower's ending names do tell apart all the sets of wheels that were found to fit its log. If any two of the stretches on offer would do that, the search succeeds. It's only tested that every set is found, that the named stretches start from 121 to 360, and that just one is named if that's enough.
 
 **The secret**
-- Until a game is over, it gives out neither its tower nor the strength of a beat that hasn't been heard or called.
-- Take two towers of one level that have sounded the same, after the same moves. Until the end, their games give the same answer to every question that the page can ask. Listening tells them apart only by that stretch, and a wrong call only by that beat. A call is spared in both for the same reason, or in neither.
-- The compiler sees to it that no view reads a game's tower, deals it again, plays on a copy or compares it with a game in a guessed tower. Nor can a view ask a new question until it's listed in package.stet, so add it to the proof in rules/secrecy.stet first. The proof doesn't cover state/session.stet, state/moves.stet or rules/journal.stet, which deal, change and rebuild games, or how long anything takes. Anyone who runs the page's code can deal the tower for themselves.
+- Until a game is over, it gives out neither its wheels nor the strength of a beat that hasn't been heard or called.
+- Take two towers of one level that have sounded the same, after the same moves. Until the end, their games give the page the same answers, even on whether and why a call is spared. A listen tells them apart only if that stretch differs, and a call that's wrong in both only if that beat does.
+- The compiler stops the code that draws the page from getting round this, by reading the wheels, dealing them again or trying moves on a copy.
+- This doesn't cover the code that deals, changes and rebuilds the open game (state/session.stet, state/moves.stet and rules/journal.stet), or how long anything takes. Nor does it stop a cheat, since anyone can deal the same tower in another browser.
 
 **Candles and calls**
-- Replaying a stretch is always allowed and changes nothing, even with no candles or after the end. A new stretch costs exactly one candle, and is refused only if there are none or the game is over.
-- While the game is on, a call wins if and only if it names the first beat on which every wheel strikes. So the true midnight is never spared. A call is spared if and only if one of the four reasons above applies, and then changes nothing. Any other costs exactly one call, and no candle.
-- The reason for sparing a call is the first that applies, and a full strike that it names is the earliest that's been heard.
-- A game is over just when it's won, given up or three calls are spent. No move changes it after that, or ever takes back a candle or a call.
+- Replaying a stretch is always allowed and changes nothing, even with no candles or after the end. But after the end, the page has no button to replay the log.
+- A stretch with a new beat in it costs exactly one candle, and is refused only if there are none or the game is over.
+- While the game is on, a call wins if and only if it names midnight. So the true midnight is never spared.
+- A call is spared if and only if one of the four reasons under "How to play" applies, and then changes nothing. Any other costs exactly one call, and no candle.
+- The reason that's given is the first that applies. If it names a beat on which every wheel struck, that's the earliest that you've heard or called.
+- A game is over just when it's won, given up or three calls are spent. No move changes it after that, or ever gives back a candle or a call.
 - A win has one star, another for the first call, and another for keeping within par. Any other game has none.
 
 **The bench**
-- The clues that a bench is judged by are true, and cover every beat that's been heard or wrongly called, and no other. A bench matches if and only if it has the tower's strength on each of them.
-- A bench is judged worth cranking only if it's full and its mounted wheels keep the rules of every tower. While the game is on, such a bench is judged so if and only if the game would have gone the same way in a tower of those wheels.
-- The bench offers the crank's beat as a call if and only if it's worth cranking and fully latched, and its wheels first meet there. So an offer would win in a tower that the player can't rule out.
-- When wheels are refused, the reason is the first that applies of a repeated lap, never meeting, and meeting by beat 60, and the beat that's given is their first meeting.
-- A beat has one mark for each of the tower's strikes, besides the bench's extras. The unexplained and the extra marks are exactly the strikes that the bench has too few and too many, and a mark only names a rival that strikes there.
-- A latched wheel is always striking where the crank stands. A turn goes to the nearest beat in its direction on which all the latched wheels strike, or stays if there's none, and changes no wheel or latch. Turning back undoes it.
-- Next strike goes to the nearest later beat on which all the latched wheels and an unlatched one strike, or stays if there's none up to 999,999,999,999. It changes no wheel or latch.
-- The counts for the crank's beat are exactly the numbers of the tower's wheels and of rivals that strike on it. The tower's is given if and only if that beat has been heard or called, or the game is over. So until the end, no bench on any beat tells apart two towers that have sounded the same. Turning the counts into the line and the sound is only tested.
-- Aiming lists exactly the beats of the stretch on which a rival strikes, and is given only the bench. The log's beats that are shown are exactly those on which the tower or a rival strikes, in order.
-- Mounting, removing or latching a wheel leaves the crank and the other axles alone. Rewinding goes to beat 1 and lifts the latches, and keeps the wheels.
+- A bench matches if and only if it has the tower's true strength on every beat that's been heard or wrongly called.
+- The page encourages a bench only if it's full and keeps the rules of every tower. While the game is on, it encourages such a bench if and only if the game would have gone the same way in a tower of those wheels.
+- A bench fills in your call if and only if it's encouraged, every wheel is latched, and the crank is on the first beat on which they all strike. That call wins if those wheels are the tower's, and may lose if another set fits too.
+- When a full, matching bench breaks a tower's rules, the reason is the first of these that applies: a repeated lap, never all striking, or all striking by beat 60. For the last, it gives the first beat on which they do.
+- A beat has one mark for each of the tower's strikes, and one for each extra strike of the bench's. The unexplained marks are exactly the strikes that the bench lacks, and a mark only names a rival that strikes there.
+- Aiming lists exactly the beats of the stretch on which a rival strikes, and knows nothing of the tower.
+- The log shows exactly those of its beats on which the tower or a rival strikes, in order.
+
+**The crank**
+- A latched wheel is always striking where the crank stands.
+- Crank and Back go to the nearest beat in their direction on which all the latched wheels strike. Back undoes a Crank that moved.
+- Next strike goes to the nearest later beat on which all the latched wheels and an unlatched one strike.
+- Those three stay put if there's no such beat from 1 to 999,999,999,999, and never change a wheel or a latch.
+- Rewind goes to beat 1, lifts the latches and keeps the wheels. Adding, removing or latching a wheel leaves the crank and the other wheels alone.
+- The counts under the crank are exactly the numbers of the tower's wheels and of rivals that strike on its beat. The tower's is given if and only if that beat has been heard or called, or the game is over. So cranking tells you nothing new of the tower until the end.
 
 **Saves**
-- A game that's rebuilt from its record and its tower is the same game.
-- After a record is written in the journal, that tower has that record, and every other tower has the one that it had. The journal reads back from its JSON unchanged. Keeping that text in the browser is only tested.
+- A game that's rebuilt from its record and its tower is the same game. A record doesn't hold the tower's wheels, and that a later version deals the same ones is only tested.
+- Saving a tower's game replaces its record with the new one, and leaves every other tower's as it was.
+- The save reads back from its text unchanged. Keeping that text in the browser is only tested.
 
 ## What's checked as it runs
 
@@ -112,5 +122,7 @@ These hold for every call that returns. They're about the plain functions in rul
 ## The code
 
 In site/src, rules/ has the game as plain functions with their claims, sound/ has the synthesizer, state/ has the vars, and views/ draws them. Saves and links name a tower only by its level and number, so don't change what rules/puzzle.stet deals, or the stretches that rules/telling.stet offers it.
+
+A view can ask a game only what package.stet lists. Before you add to that list, cover the new question in the proof in rules/secrecy.stet.
 
 The page uses Stet's look, icons, dialog, toasts, tooltips, shortcuts and list_keys. It leaves out tabs, since the levels are links with their own addresses, and data_table, since a stretch or the log is a strip of buttons with nothing to sort or filter. A beat's field draws its own refusal, since Stet's messages for forms would add 5 KB more to the download.
