@@ -80,3 +80,46 @@ test "a new wheel has a lap of its own, and a repeated lap gets a warning" {
   tab.click("Lap of wheel 2, one less")
   expect tab.count(css(".twins")) == 1
 }
+
+fn wheel_shown(tab: BrowserTab, number: Int = 1) -> Text {
+  "{tab.value("Lap of wheel {number}")}/{tab.value("First strike of wheel {number}")}"
+}
+
+test "typing a lap keeps the first strike, though it passes through a shorter one" {
+  set_time_limit(120s)
+  tab = open_with("lighthouse-1", [], [(90, 85)])
+  for key in ["8", "9"] { tab.press_in("Lap of wheel 1", key) }
+  expect wheel_shown(tab) == "89/85"
+  for (lap, wheel) in [(80, "80/5"), (90, "90/85")] {
+    tab.type("Lap of wheel 1", "{lap}")
+    expect wheel_shown(tab) == wheel
+  }
+}
+
+test "stepping a lap round and back keeps the first strike" {
+  tab = open_with("cathedral-1", [], [(31, 22)])
+  tab.click("Lap of wheel 1, one more")
+  expect wheel_shown(tab) == "4/2"
+  tab.click("Lap of wheel 1, one less")
+  expect wheel_shown(tab) == "31/22"
+}
+
+test "a first strike is chosen anew by setting it, and by a reload" {
+  tab = open_with("chapel-1", [], [(11, 11)])
+  (shorter, longer) = ("Lap of wheel 1, one less", "Lap of wheel 1, one more")
+  tab.click(shorter)
+  expect wheel_shown(tab) == "10/1"
+  tab.click(longer)
+  expect wheel_shown(tab) == "11/11"
+
+  tab.click(shorter)
+  tab.type("First strike of wheel 1", "3")
+  tab.click(longer)
+  expect wheel_shown(tab) == "11/3"
+
+  tab.type("First strike of wheel 1", "11")
+  tab.click(shorter)
+  tab.reload()
+  tab.click(longer)
+  expect wheel_shown(tab) == "11/1"
+}
