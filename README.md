@@ -31,6 +31,12 @@ Games are saved in the browser, in one save for all the towers. That has three l
 
 An address such as `?tower=abbey-7` is the same tower for everyone. Press `?` for help and the keys.
 
+### Changing a wheel's lap
+
+A wheel goes on striking on the beat that you last chose as its first strike, by building it or setting it, whatever laps it passes through. While the lap is too short for that beat, the first strike moves back by whole laps. So 90/85, which is a lap of 90 that first strikes on 85, becomes 80/5 and then 90/85 again.
+
+The choice isn't saved. After a reload, or on coming back to the tower, the first strike that's shown counts as chosen. So it does if another tab moves the wheel off your beat. Picking the number that the list already shows isn't a new choice, since a browser doesn't report it.
+
 ### The tower answers the crank
 
 Under the crank's beat is a line such as "Tower: 2 strikes. Bench: silent.", which keeps up with the bench and with what you hear. Each turn of the crank sounds that same line, with the tower on the left and the bench on the right, as in "Both". Changing a wheel or reloading makes no sound, and cranking never burns a candle or spends a call.
@@ -76,6 +82,7 @@ The proofs cover the game's rules, in rules/, whenever that code finishes. That 
 - A win has one star, another for the first call, and another for keeping within par. Any other game has none.
 
 **The bench**
+- A wheel that's made from a lap and a chosen beat has that lap and strikes on that beat, which is its first strike if the lap is long enough. Remembering which beat you chose is only tested.
 - A bench matches if and only if it has the tower's true strength on every beat that's been heard or wrongly called.
 - The page encourages a bench only if it's full and keeps the rules of every tower. While the game is on, it encourages such a bench if and only if the game would have gone the same way in a tower of those wheels.
 - A bench fills in your call if and only if it's encouraged, every wheel is latched, and the crank is on the first beat on which they all strike. That call wins if those wheels are the tower's, and may lose if another set fits too.
@@ -108,6 +115,7 @@ The proofs cover the game's rules, in rules/, whenever that code finishes. That 
 - That the code never panics or hangs, and so that dealing ends.
 - The sets that fit, and their count, agree with a separate, plain solver, on 60 games at each level. Both agree with trying every set of three wheels. The abbeys have at least two stretches heard and the cathedrals three, to keep the solver quick. In 150 chapels and 150 guildhalls, the count after a wrong call agrees with replaying the game in each set.
 - Within par, that solver finds the dealt wheels and no others, for the first 20 towers of the first five levels. By its sets, 41 towers of each slow level keep the four rules of what's dealt, the lesson among them, and the stretches that ten endings name tell them all apart.
+- Each wheel strikes on the beat that was last chosen for it, through 50 drawn moves at each level, with reloads and visits to other towers among them.
 - Next strike agrees with turning the crank by hand, on 2,000 drawn benches.
 - The crank's line and its sound agree with a count by hand, and so with each other, and cranking costs no candle or call, through 60 drawn turns at each level. The line fits from 320 pixels up without moving the crank's buttons. It's in one status region with the beat, but nobody has tried that with a screen reader.
 - The wheels of each level's first 1,000 towers, and of 999 more, stay as they were dealt, or at a slow level the first 100 and 99 more. The page itself deals 21 chosen towers the same way, and opens a save in today's format.

@@ -10,6 +10,7 @@ pub Wheel is Json
 pub fn Wheel.through(beat: Size, lap: Int) -> Wheel {
   require beat >= 1 and lap >= 1
   claim result.lap == lap and result.strikes(beat)
+  claim if beat <= lap { result.first == beat }
 
   Wheel { lap, first: (beat - 1) % lap + 1 }
 }

@@ -171,6 +171,18 @@ test "any move on a bench that's out of date only brings it up to date" {
   expect text_of(tab, ".axles .lap") == "11 | 13"
 }
 
+test "a move that's dropped doesn't change the beat that was chosen for a wheel" {
+  tab = open_with("chapel-1", [], [(11, 11)])
+  tab.type("Lap of wheel 1", "10")
+  other = open_tab("/?tower=chapel-1", browser: "other")
+  build(other, 1, 10, 1)
+  other.click("Crank +1")
+  miss_what_was_saved(tab, other)
+  tab.click(each("First strike of wheel 1, one more", "Lap of wheel 1, one less"))
+  tab.click("Lap of wheel 1, one more")
+  expect tab.value("Lap of wheel 1") == "11" and tab.value("First strike of wheel 1") == "11"
+}
+
 test "the bench can be used when nothing more can be saved" {
   tab = open_with("chapel-1", [], [(6, 5)])
   tab.set_storage_full(true)

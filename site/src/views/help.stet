@@ -20,6 +20,7 @@ pub view Help() {
         <b>"Build. "</b>
         "Pick two beats to make a wheel that goes round once between them. Its number replaces each "
         "bell that it explains, and a dashed mark is a strike that the tower didn't make. "
+        "Change a wheel's lap, and it goes on striking on the beat that you chose as its first strike. "
         "Play Both to hear the tower in your left ear and your bench in your right."
       </li>
       <li>

@@ -52,6 +52,25 @@ view RivalRow(axle: Size, rival: Rival) {
   live level = session.game.level
   live name = "wheel {axle + 1}"
 
+  // The beat that the player chose as the first strike. A lap that's too short for it shows an
+  // earlier one, so it can't be read from the wheel.
+  var chosen_beat = rival.wheel.first
+
+  // If the wheel has left that beat, another tab has chosen for it.
+  task follow_other_tabs {
+    restart on rival.wheel
+
+    if not rival.wheel.strikes(@chosen_beat) { @chosen_beat = rival.wheel.first }
+  }
+
+  fn choose_first_strike(beat: Int) {
+    wheel = Wheel.through(beat, rival.wheel.lap)
+    session.mount(axle, wheel)
+
+    // A move on a bench that's out of date is dropped, and so chooses nothing.
+    if session.bench.wheel_on(axle) == wheel { @chosen_beat = beat }
+  }
+
   <Gear class="picture" wheel={rival.wheel} beat={playback.bench_beat}/>
   <Stepper
     id="lap-{axle}"
@@ -60,7 +79,7 @@ view RivalRow(axle: Size, rival: Rival) {
     number={rival.wheel.lap}
     low={@level.shortest_lap}
     high={@level.longest_lap}
-    on.choose={session.mount(axle, Wheel.through(rival.wheel.first, value))}
+    on.choose={session.mount(axle, Wheel.through(@chosen_beat, value))}
   />
   <Stepper
     id="first-{axle}"
@@ -69,7 +88,7 @@ view RivalRow(axle: Size, rival: Rival) {
     number={rival.wheel.first}
     low={1}
     high={rival.wheel.lap}
-    on.choose={session.mount(axle, Wheel.through(value, rival.wheel.lap))}
+    on.choose={choose_first_strike(value)}
   />
   <button
     class="icon small latch"
