@@ -1,5 +1,7 @@
-import test_tabs { BrowserTab, css, open_tab }
-import ../helpers { SilentSpeaker, call_midnight, listen, open_chapel, open_lighthouse, text_of }
+import test_tabs { BrowserTab, css, open_tab, wait }
+import ../helpers {
+  SilentSpeaker, call_midnight, listen, open_chapel, open_lighthouse, sounded, text_of,
+}
 import ../rules/puzzle { Puzzle }
 import ../rules/solver { solutions, sounds_in }
 import ../sound/speaker { Speaker }
@@ -54,4 +56,53 @@ test "a tower with no log ends without such advice" {
   tab = open_chapel()
   give_up(tab)
   expect tab.count(css(".ending")) == 1 and tab.count(css(".hindsight")) == 0
+}
+
+// The ending's chimes in Chapel No. 1, which are beats 162 to 173.
+const up_to_midnight: List<Int> = [1, 0, 0, 0, 0, 1, 0, 0, 0, 0, 0, 3]
+
+test "the third wrong call is sounded, about a second before the ending's chimes" {
+  tab = open_chapel()
+  for beat in [100, 101, 635] { call_midnight(tab, beat) }
+  expect text_of(tab, ".ending h3") == "Midnight came on beat 173."
+  wait(800ms)
+  expect sounded(:bell) == [3, 0, 0, 0, 0, 0, 0, 0, 0, 0, 0, 0]
+  wait(400ms)
+  expect sounded(:bell) == up_to_midnight
+
+  // Hear midnight leaves the call out.
+  wait(10s)
+  sounds = Speaker.play.calls.size
+  tab.click("Hear midnight")
+  expect Speaker.play.calls.size == sounds + 1 and sounded(:bell) == up_to_midnight
+}
+
+test "the ending lists the wrong calls, and a reload keeps them without a sound" {
+  tab = open_chapel()
+  for beat in [100, 101, 635] { call_midnight(tab, beat) }
+  sounds = Speaker.play.calls.size
+  for _ in 0..2 {
+    expect tab.texts(css(".ending .miss")) == [
+      "On beat 100, 0 of the 3 wheels struck.",
+      "On beat 101, 1 of the 3 wheels struck.",
+      "Every wheel struck on beat 635, but not for the first time.",
+    ]
+    tab.reload()
+  }
+
+  wait(2s)
+  expect Speaker.play.calls[sounds..].all(call => call.args.notes.is_empty())
+}
+
+test "a win lists only the wrong calls that were paid for" {
+  tab = open_chapel()
+  for beat in [50, 89, 173] { call_midnight(tab, beat) }
+  expect text_of(tab, ".ending .miss") == "On beat 89, 2 of the 3 wheels struck."
+  expect tab.count(css(".earned")) == 2
+}
+
+test "a win on the first call lists nothing" {
+  tab = open_chapel()
+  call_midnight(tab, 173)
+  expect tab.count(css(".ending")) == 1 and tab.count(css(".misses, .miss")) == 0
 }
