@@ -234,6 +234,9 @@ pub fn Game.wrong_calls(self) -> List<Clue> {
     call == @tower.midnight or any clue in result { clue.beat == call }
   }
 
+  // Each is listed once, in the order that they were paid for, whether or not the game is over.
+  claim result.map(clue => clue.beat) == @calls.filter(call => call != @tower.midnight)
+
   wrong = @calls.filter(call => call != @tower.midnight)
   wrong.map(beat => Clue { beat, strength: strength(@tower.wheels, beat), is_miss: true })
 }

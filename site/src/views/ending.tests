@@ -1,3 +1,4 @@
+import random
 import test_tabs { BrowserTab, css, open_tab, wait }
 import ../helpers {
   SilentSpeaker, call_midnight, listen, open_chapel, open_lighthouse, sounded, text_of,
@@ -105,4 +106,53 @@ test "a win on the first call lists nothing" {
   tab = open_chapel()
   call_midnight(tab, 173)
   expect tab.count(css(".ending")) == 1 and tab.count(css(".misses, .miss")) == 0
+}
+
+// These wrong calls get earlier and earlier, so that none is spared and sorting them would show.
+// Some are later meetings of all the wheels.
+fn drawn_misses(tower: Tower, count: Size, edit rng: random.Rng) -> List<Int> {
+  var cycle = 100
+  for wheel in tower.wheels { cycle *= wheel.lap }
+  List.filled_by(count, i => {
+    meeting = tower.midnight + (count - i) * cycle
+    if rng.chance(0.4) { meeting } else { meeting - rng.between(1, 40) }
+  })
+}
+
+test "however a game goes, each wrong call that's paid for is sounded, and stays explained" {
+  set_time_limit(300s)
+  (misses, way) = each((3, "lost"), (2, "won"), (2, "gave up"), (1, "won"), (0, "gave up"))
+  level = each(Level.gatehouse, :guildhall, :observatory)
+  var rng = random.new(Int(level) * 100 + misses * 10 + way.size)
+  puzzle = Puzzle { level, number: rng.between(2, 999_999) }
+  tower = puzzle.deal()
+  tab = open_tab("/?tower={puzzle.code()}")
+
+  var said = List<Text>()
+  for beat in drawn_misses(tower, misses, edit rng) {
+    call_midnight(tab, rng.between(1, 60))
+    sounds = Speaker.play.calls.size
+    call_midnight(tab, beat)
+    wait(800ms)
+    strikes = tower.wheels.count(wheel => beat % wheel.lap == wheel.first % wheel.lap)
+    expect Speaker.play.calls[sounds..].count(call => not call.args.notes.is_empty()) == 1
+    expect sounded(:bell) == [strikes, 0, 0, 0, 0, 0, 0, 0, 0, 0, 0, 0]
+    said.push(
+      if strikes == level.wheel_count {
+        "Every wheel struck on beat {beat.with_commas()}, but not for the first time."
+      } else {
+        "On beat {beat.with_commas()}, {strikes} of the {level.wheel_count} wheels struck."
+      }
+    )
+    expect tab.texts(css(".miss")) == said
+  }
+
+  if way == "won" { call_midnight(tab, tower.midnight) }
+  if way == "gave up" { give_up(tab) }
+  if way == "lost" { wait(400ms) }
+  expect sounded(:bell)[11] == level.wheel_count
+  for _ in 0..2 {
+    expect tab.count(css(".ending")) == 1 and tab.texts(css(".ending .miss")) == said
+    tab.reload()
+  }
 }
