@@ -14,7 +14,7 @@ It's written in Stet, whose pages are experimental, and has only been tried in C
 1. **Listen** from any beat up to 999,999,999,999. A stretch with a new beat in it burns a candle. The page counts the sets of wheels that still fit, so you know when you've heard enough.
 2. **Build** rival wheels, by picking two beats or by setting a lap on the bench. Play them alone or against the tower, and see which strikes they explain.
 3. **Crank** the bench, and latch each wheel as it strikes. The crank then stops only on that wheel's strikes, so its strides grow. That's the Chinese remainder theorem, done by hand. "Next strike", or N, goes forward to the nearest beat on which all the latched wheels and another strike, sounds it and latches nothing. It's disabled if there's none up to 999,999,999,999. While a bench that could be the tower's is latched on its own midnight, it fills in your call.
-4. **Call midnight.** You have three calls. A wrong one sounds that beat. There's a star for finding it, one for doing so on the first call, and one for keeping within par.
+4. **Call midnight.** You have three calls. A wrong one sounds that beat, and the third does so a second before the ending's chimes, which are all that "Hear midnight" plays. However the game ends, the ending lists the wrong calls that you paid for, in order. There's a star for finding it, one for doing so on the first call, and one for keeping within par.
 
 A call is *spared*, and so costs nothing, sounds nothing and is no clue, if its beat is 60 or less, was called before, was heard with a wheel silent, or is later than a beat on which you've heard every wheel strike, in a stretch or by a wrong call. The page gives the first of these reasons that applies, and for the last it names the earliest such beat that you've heard so far. A call that only reasoning about laps rules out still costs one, even when just one set fits. A call that's paid for in a save stays paid.
 
@@ -78,6 +78,7 @@ The proofs cover the game's rules, in rules/, whenever that code finishes. That 
 - While the game is on, a call wins if and only if it names midnight. So the true midnight is never spared.
 - A call is spared if and only if one of the four reasons under "How to play" applies, and then changes nothing. Any other costs exactly one call, and no candle.
 - The reason that's given is the first that applies. If it names a beat on which every wheel struck, that's the earliest that you've heard or called.
+- A game's wrong calls are exactly those that were paid for and missed, in order, with their true strengths, before the end and after it.
 - A game is over just when it's won, given up or three calls are spent. No move changes it after that, or ever gives back a candle or a call.
 - A win has one star, another for the first call, and another for keeping within par. Any other game has none.
 
@@ -118,6 +119,7 @@ The proofs cover the game's rules, in rules/, whenever that code finishes. That 
 - Each wheel strikes on the beat that was last chosen for it, through 50 drawn moves at each level, with reloads and visits to other towers among them.
 - Next strike agrees with turning the crank by hand, on 2,000 drawn benches.
 - The crank's line and its sound agree with a count by hand, and so with each other, and cranking costs no candle or call, through 60 drawn turns at each level. The line fits from 320 pixels up without moving the crank's buttons. It's in one status region with the beat, but nobody has tried that with a screen reader.
+- Each wrong call is sounded, and is still explained at the end and after a reload, in 15 drawn games that are won, lost or given up.
 - The wheels of each level's first 1,000 towers, and of 999 more, stay as they were dealt, or at a slow level the first 100 and 99 more. The page itself deals 21 chosen towers the same way, and opens a save in today's format.
 - The page's words, controls and notes are the same in a pair of towers that have sounded the same, at each level, through a game that stops just short of the last call. For the gatehouses, every element's classes, styles and labels are compared too, at two points in that game.
 - The notebook, the crank and the call form encourage a full, matching bench just when it keeps the rules, on chapel benches of every kind that are judged by trying each beat.

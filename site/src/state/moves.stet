@@ -28,22 +28,22 @@ pub fn crank_to_next_strike() {
 
 pub fn call(beat: Beat) -> Verdict {
   verdict = session.change_game(game => game.call(beat))
-  if session.game.is_over() {
-    show_ending()
-  } else if verdict == :wrong {
+  if verdict == :wrong {
     strength = session.game.known_strength(beat) else panic("it was just called")
     playback.strike(score.solo(:tower, [strength]))
   }
 
+  // The ending's chimes would cut off a wrong call, so they let it ring first.
+  if session.game.is_over() { show_ending(if verdict == :wrong { 1s } else { 0s }) }
   verdict
 }
 
 pub fn give_up() {
   session.change_game(game => game.give_up())
-  show_ending()
+  show_ending(0s)
 }
 
-fn show_ending() {
-  playback.play_finale()
+fn show_ending(chimes_after: Duration) {
+  playback.play_finale(delay: chimes_after)
   Window.focus("ending")
 }

@@ -31,9 +31,11 @@ pub fn revealed_beat(tower: Tower) -> Size { @tower_beat else tower.midnight }
 live muted = storage.slot("chime-tower-muted", false)
 pub live is_muted = @muted.value
 
-pub action play(piece: Piece, stretch: Stretch) {
+// Whatever would stop a piece also calls it off during its `delay`.
+pub action play(piece: Piece, stretch: Stretch, delay: Duration = 0s) {
   restart if running
 
+  if delay > 0s { await sleep(delay) }
   sound(notes_for(piece, stretch))
   began = Clock.monotonic()
   for i, beat in stretch.beats() {
@@ -46,9 +48,9 @@ pub action play(piece: Piece, stretch: Stretch) {
   @playhead = none
 }
 
-pub fn play_finale() {
+pub fn play_finale(delay: Duration = 0s) {
   revealed = session.game.revealed_tower() else return
-  play(:finale, Stretch { start: revealed.midnight - stretch_size + 1 })
+  play(:finale, Stretch { start: revealed.midnight - stretch_size + 1 }, delay: delay)
 }
 
 // Sounds a single beat.

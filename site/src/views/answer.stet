@@ -18,10 +18,12 @@ pub view Answer() {
       <button class="ghost small" on.click={ask_to_give_up()}>"Give up"</button>
     </header>
     <CallForm/>
-    for clue in session.game.wrong_calls() key clue.beat {
-      <p class="miss" role="alert"><Icon name={icons.bell_off}/>{explain_miss(clue)}</p>
-    }
+    for clue in session.game.wrong_calls() key clue.beat { <Miss clue={clue} role="alert"/> }
   </section>
+}
+
+pub view Miss(clue: Clue, ...p) {
+  <p class="miss" ...><Icon name={icons.bell_off}/>{explain_miss(clue)}</p>
 }
 
 view CallForm() {

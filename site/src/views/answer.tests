@@ -219,6 +219,7 @@ test "a win rings a peal, and a loss tolls once" {
   (last_call, bells) = each((173, 9), (102, 1))
   tab = open_chapel()
   for beat in [100, 101, last_call] { call_midnight(tab, beat) }
+  if last_call != 173 { wait(1200ms) }
   played = Speaker.play.calls.last() else panic("nothing was played")
   expect played.args.notes.count(note => note.instrument == :great_bell) == bells
 }

@@ -36,6 +36,12 @@ li {
   margin: 0;
 }
 
+.misses {
+  display: grid;
+  gap: 4px;
+  padding: 0;
+}
+
 .stars li {
   gap: 5px;
   color: var(--muted-foreground);

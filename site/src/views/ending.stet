@@ -8,11 +8,13 @@ import ../rules/telling { stretches_after, telling_stretches }
 import ../rules/tower { Clue, Tower }
 import ../state/playback
 import ../state/session
+import ./answer { Miss }
 import ./gear { Gear }
 import ./notebook { span_of }
 
 pub view Ending(tower: Tower) {
   live midnight = tower.midnight.with_commas()
+  live misses = session.game.wrong_calls()
 
   <section
     class="panel ending"
@@ -20,6 +22,7 @@ pub view Ending(tower: Tower) {
     id="ending"
     tabindex="-1"
     aria-labelledby="ending-title"
+    aria-describedby={if not @misses.is_empty() { "misses" }}
   >
     <div class="verdict">
       <h3 id="ending-title">
@@ -29,6 +32,11 @@ pub view Ending(tower: Tower) {
           "Midnight came on beat {@midnight}."
         }
       </h3>
+      if not @misses.is_empty() {
+        <ol class="misses" id="misses">
+          for clue in @misses key clue.beat { <li><Miss clue={clue}/></li> }
+        </ol>
+      }
       <ul class="stars">
         for star in Star.all { <StarLine star={star}/> }
       </ul>

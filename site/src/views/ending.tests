@@ -1,7 +1,7 @@
 import random
 import test_tabs { BrowserTab, css, open_tab, wait }
 import ../helpers {
-  SilentSpeaker, call_midnight, listen, open_chapel, open_lighthouse, sounded, text_of,
+  SilentSpeaker, call_midnight, listen, open_chapel, open_lighthouse, open_with, sounded, text_of,
 }
 import ../rules/puzzle { Puzzle }
 import ../rules/solver { solutions, sounds_in }
@@ -76,6 +76,15 @@ test "the third wrong call is sounded, about a second before the ending's chimes
   sounds = Speaker.play.calls.size
   tab.click("Hear midnight")
   expect Speaker.play.calls.size == sounds + 1 and sounded(:bell) == up_to_midnight
+}
+
+test "the chimes that wait for the third call don't break in on what the player does next" {
+  tab = open_with("chapel-1", [1], [(6, 5)])
+  for beat in [100, 101, 635] { call_midnight(tab, beat) }
+  tab.click(each("Hear midnight", "Tower, beats 1–12", "Next strike", "Next chapel", "Mute"))
+  sounds = Speaker.play.calls.size
+  wait(2s)
+  expect Speaker.play.calls.size == sounds
 }
 
 test "the ending lists the wrong calls, and a reload keeps them without a sound" {

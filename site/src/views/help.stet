@@ -34,6 +34,7 @@ pub view Help() {
       <li>
         <b>"Call midnight. "</b>
         "It always comes, and never before beat {quiet_beats + 1}. You have {calls_allowed} calls. "
+        "A wrong one sounds its beat, and the ending lists those that you paid for. "
         "There's a star for finding it, one for doing so on the first call, and one for burning no "
         "more candles than par."
       </li>
