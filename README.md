@@ -48,7 +48,8 @@ Under the crank's beat is a line such as "Tower: 2 strikes. Bench: silent.", whi
 
 A lighthouse has three wheels and an observatory four, with laps from 40 to 99. Each has four candles and a par of two.
 
-- **The keeper's log** has beats 1 to 120. They count as heard for every rule, but burn no candle and don't count toward par. The page shows just those on which the tower or the bench strikes, and they can be picked like a stretch's. To hear twelve of them, listen from the first.
+- **The keeper's log** has beats 1 to 120. They count as heard for every rule, but burn no candle and don't count toward par. The page shows just those on which the tower or the bench strikes, and they can be picked like a stretch's.
+- **Replaying the log.** Its Tower, Bench and Both play twelve of its beats for free, during the game and after it. They start where "Replay from beat" says, from 1 to 109. That's 1 whenever the tower opens. Choosing it makes no sound, and listening from one of those beats chooses it too. T and B play those twelve while the notebook has no stretch, and otherwise the newest stretch.
 - **Aiming.** "From beat" starts empty, and is emptied after each new stretch. While it holds a beat and the bench has a wheel, the page lists the beats of that stretch on which the bench would strike. That's free, and depends on the bench alone. Like the crank, it advises a listen only while one could help.
 - **What's dealt.** From 6 to 30 sets of wheels fit the log. Listening straight on, from 121 and 133, leaves more than one. Some two stretches tell them all apart. Midnight is after beat 10,000. The count, and the judging of benches and calls, make no use of these four. Lighthouse No. 1 is a lesson, with laps of 71, 76 and 90 that first strike on beats 10, 2 and 6.
 - **The ending,** however it came, names one or two stretches that would have told apart all the sets that fit the log. It looks among those that start from 121 to 360, and names just one if that's enough. A tower is dealt only if this finds some.
@@ -73,7 +74,9 @@ The proofs cover the game's rules, in rules/, whenever that code finishes. That 
 - This doesn't cover the code that deals, changes and rebuilds the open game (state/session.stet, state/moves.stet and rules/journal.stet), or how long anything takes. Nor does it stop a cheat, since anyone can deal the same tower in another browser.
 
 **Candles and calls**
-- Replaying a stretch is always allowed and changes nothing, even with no candles or after the end. But after the end, the page has no button to replay the log.
+- Replaying a stretch is always allowed and changes nothing, even with no candles or after the end.
+- From any start from 1 to 109, the log's twelve beats have all been heard, so they're free, and a replay is given just the strengths that the log notes. That holds after the end too.
+- T and B are given the newest stretch or, if there's none, the log's chosen twelve. They're never given a beat that hasn't been heard.
 - A stretch with a new beat in it costs exactly one candle, and is refused only if there are none or the game is over.
 - While the game is on, a call wins if and only if it names midnight. So the true midnight is never spared.
 - A call is spared if and only if one of the four reasons under "How to play" applies, and then changes nothing. Any other costs exactly one call, and no candle.
@@ -119,6 +122,7 @@ The proofs cover the game's rules, in rules/, whenever that code finishes. That 
 - Each wheel strikes on the beat that was last chosen for it, through 50 drawn moves at each level, with reloads and visits to other towers among them.
 - Next strike agrees with turning the crank by hand, on 2,000 drawn benches.
 - The crank's line and its sound agree with a count by hand, and so with each other, and cranking costs no candle or call, through 60 drawn turns at each level. The line fits from 320 pixels up without moving the crank's buttons. It's in one status region with the beat, but nobody has tried that with a screen reader.
+- Each Tower, Bench and Both in the notebook, and T and B, play what a count by hand gives and leave the save as it was, after each step of six games that go on past their end.
 - Each wrong call is sounded, and is still explained at the end and after a reload, in 15 drawn games that are won, lost or given up.
 - The wheels of each level's first 1,000 towers, and of 999 more, stay as they were dealt, or at a slow level the first 100 and 99 more. The page itself deals 21 chosen towers the same way, and opens a save in today's format.
 - The page's words, controls and notes are the same in a pair of towers that have sounded the same, at each level, through a game that stops just short of the last call. For the gatehouses, every element's classes, styles and labels are compared too, at two points in that game.

@@ -17,11 +17,12 @@ import ./views/workbench { Workbench }
 
 with Speaker = BrowserSpeaker {}
 
-// A sound or a half-built wheel doesn't follow the player to another tower.
+// A sound, a place in the log or a half-built wheel doesn't follow the player to another tower.
 task leave_tower {
   restart on session.puzzle
 
   playback.stop()
+  playback.cue_log(1)
   calipers.put_down()
 }
 

@@ -55,6 +55,14 @@ test "T plays the newest stretch once there is one, and the log still plays afte
   expect tab.is_visible("Tower, beats 109–120") and text_of(tab, ".candles") == "3 candles left"
 }
 
+test "T works straight after a start is chosen, and the arrow keys still choose one" {
+  set_time_limit(120s)
+  tab = open_lighthouse()
+  tab.type(log_start, "72")
+  for key in ["down", "t"] { tab.press_in(log_start, key) }
+  expect tab.value(log_start) == "73" and rang_on(:bell, 73) == [78, 81]
+}
+
 fn strengths_by_hand(wheels: [Wheel], start: Int) -> List<Int> {
   List.filled_by(12, i => wheels.count(wheel => (start + i) % wheel.lap == wheel.first % wheel.lap))
 }

@@ -2,6 +2,7 @@
 import browser
 import widgets/shortcuts { Command }
 import widgets/toasts
+import ../rules/replay { stretch_for_the_keys }
 import ./calipers
 import ./moves
 import ./playback { Piece }
@@ -10,7 +11,7 @@ import ./session
 pub type Action = replay(Piece) | crank | crank_back | next_strike | latch | mute | help
 
 pub const all: List<Command<Action>> = [
-  Command { id: :replay(:tower), label: "Replay the newest stretch", keys: "t" },
+  Command { id: :replay(:tower), label: "Replay the newest stretch, or else the log", keys: "t" },
   Command { id: :replay(:both), label: "Play the bench against it", keys: "b" },
   Command { id: :crank, label: "Crank forward", keys: "c" },
   Command { id: :crank_back, label: "Crank back", keys: "x" },
@@ -30,7 +31,8 @@ pub fn press(event: KeyEvent) {
 
 pub fn run(chosen: Action) {
   match chosen {
-    :replay(piece) => playback.play(piece, session.game.stretches.last() else return)
+    :replay(piece) =>
+      playback.play(piece, stretch_for_the_keys(session.game, playback.log_start) else return)
     :crank => moves.crank(bench => bench.turn_forward())
     :crank_back => moves.crank(bench => bench.turn_back())
     :next_strike => moves.crank_to_next_strike()

@@ -1,6 +1,7 @@
 // The moves that both change the game and make a sound.
 import ../rules/bench { Bench }
 import ../rules/game { Hearing, Verdict }
+import ../rules/replay { LogStart }
 import ../rules/stretch { Beat, Stretch }
 import ../sound/score
 import ./playback
@@ -8,6 +9,7 @@ import ./session
 
 pub fn listen(stretch: Stretch) -> Hearing {
   hearing = session.change_game(game => game.listen(stretch))
+  if LogStart.of(stretch.start) is some(start) { playback.cue_log(start) }
   match hearing {
     :fresh => playback.play(:first_hearing, stretch)
     :replay => playback.play(:tower, stretch)

@@ -2,6 +2,7 @@ import widgets/dialog
 import widgets/shortcuts
 import ../rules/game { calls_allowed }
 import ../rules/level { Level }
+import ../rules/replay { last_log_start }
 import ../rules/tower { quiet_beats }
 import ../state/commands
 import ./example { Example }
@@ -49,6 +50,11 @@ pub view Help() {
         "The keeper has noted beats 1 to {Level.lighthouse.log_size}. They count as heard, but burn no candle. "
         "The log shows those on which the tower or your bench strikes, and the rest are silent. "
         "Several sets of wheels fit it, so pick its beats in pairs to build a guess."
+      </li>
+      <li>
+        <b>"Replay it. "</b>
+        "The log's Tower, Bench and Both play twelve of its beats for free, even after the end. "
+        "Choose the first, from 1 to {last_log_start}. T and B play those too, until you've burned a candle."
       </li>
       <li>
         <b>"Aim. "</b>

@@ -34,6 +34,26 @@ h4 {
 .matched { color: var(--success); }
 .too-many { color: var(--destructive); }
 
+.replay {
+  display: flex;
+  flex: 100%;
+  flex-wrap: wrap;
+  align-items: center;
+  gap: 2px 10px;
+  margin-top: 4px;
+}
+
+.replay label {
+  display: flex;
+  flex-direction: row;
+  align-items: center;
+  gap: 8px;
+  color: var(--muted-foreground);
+  font-size: 0.85rem;
+}
+
+.replay select { width: auto; }
+
 .players {
   display: flex;
   margin-left: auto;

@@ -2,9 +2,11 @@
 import icons { Icon }
 import ../rules/appraisal { Appraisal, appraise }
 import ../rules/marks { Tally, tally, worth_showing }
+import ../rules/replay { last_log_start }
 import ../rules/stretch { Stretch }
 import ../rules/tower { Flaw, quiet_beats }
 import ../state/calipers
+import ../state/commands
 import ../state/playback { Piece }
 import ../state/progress
 import ../state/session
@@ -77,6 +79,10 @@ view KeepersLog() {
     <header>
       <h4>"The keeper's log, beats 1–{@log.size}"</h4>
       <Agreement tally={tally(session.bench, @log)}/>
+      <div class="replay">
+        <LogStartField/>
+        <Players stretch={Stretch { start: playback.log_start }}/>
+      </div>
     </header>
     <Beats row="log" clues={@shown}/>
     <p class="hint">
@@ -84,6 +90,20 @@ view KeepersLog() {
       "Only those on which the tower or your bench strikes are shown. The rest are silent."
     </p>
   </article>
+}
+
+view LogStartField() {
+  <label>
+    "Replay from beat"
+    // A list of numbers has no use for letters, so T and B can follow straight on from a choice.
+    <select
+      value={playback.log_start}
+      on.change={playback.cue_log(value)}
+      on.keydown={commands.press(KeyEvent { ..event, in_text_field: false })}
+    >
+      for start in 1..=last_log_start { <option value={start}>"{start}"</option> }
+    </select>
+  </label>
 }
 
 view StretchRow(stretch: Stretch) {
@@ -94,11 +114,7 @@ view StretchRow(stretch: Stretch) {
     <header>
       <h4>"Beats {span_of(stretch)}"</h4>
       if not @is_new { <Agreement tally={tally(session.bench, @clues)}/> }
-      <div class="players">
-        <PlayButton piece={:tower} stretch={stretch} label="Tower"/>
-        <PlayButton piece={:bench} stretch={stretch} label="Bench"/>
-        <PlayButton piece={:both} stretch={stretch} label="Both"/>
-      </div>
+      <Players stretch={stretch}/>
     </header>
     <Beats row="{stretch.start}" clues={@clues} is_new={@is_new}/>
   </article>
@@ -116,6 +132,14 @@ view Agreement(tally: Tally) {
     if tally.unexplained > 0 { <span>"{tally.unexplained} unexplained "</span> }
     if tally.extra > 0 { <span class="too-many">"{tally.extra} extra"</span> }
   </p>
+}
+
+view Players(stretch: Stretch) {
+  <div class="players">
+    <PlayButton piece={:tower} stretch={stretch} label="Tower"/>
+    <PlayButton piece={:bench} stretch={stretch} label="Bench"/>
+    <PlayButton piece={:both} stretch={stretch} label="Both"/>
+  </div>
 }
 
 view PlayButton(piece: Piece, stretch: Stretch, label: Str) {
