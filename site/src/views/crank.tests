@@ -1,5 +1,5 @@
 import random
-import test_tabs { BrowserTab, css }
+import test_tabs { BoundingBox, BrowserTab, css }
 import ../helpers {
   SilentSpeaker, build, call_midnight, listen, open_chapel, open_with, sounded, text_of,
 }
@@ -165,5 +165,50 @@ test "whatever the moves, the crank advises a listen just while one is allowed a
     } else {
       call_midnight(tab, if rng.chance(0.3) { tower.midnight } else { quiet_beat })
     }
+  }
+}
+
+fn is_inside(inner: BoundingBox, outer: BoundingBox) -> Bool {
+  outer.x <= inner.x
+    and inner.x + inner.width <= outer.x + outer.width
+    and outer.y <= inner.y
+    and inner.y + inner.height <= outer.y + outer.height
+}
+
+fn expect_crank_to_fit(tab: BrowserTab) {
+  expect not tab.overflows_horizontally(css("html, .panel, .crank, .crank :is(p, button)"))
+  crank = tab.bounding_box(css(".crank"))
+  for part in tab.bounding_boxes(css(".crank *")) { expect is_inside(part, crank) }
+}
+
+const phones = [320, 360, 390]
+
+test "an observatory's latched wheels leave the crank in its box, on a phone" {
+  set_time_limit(300s)
+  tab = open_with("observatory-2", [], [(53, 28), (59, 38), (83, 34), (92, 3)])
+  tab.focus("Mute")
+  for _ in 0..4 {
+    for key in ["n", "l"] { tab.press(key) }
+  }
+
+  expect text_of(tab, ".position b, .forward") == "19,172,619 | Crank +23,877,772"
+  for width in phones {
+    tab.resize(width, 800)
+    expect_crank_to_fit(tab)
+  }
+}
+
+test "so does the longest stride there is, as the beat passes a billion" {
+  set_time_limit(300s)
+  tab = open_with("cathedral-1", [], [(23, 1), (25, 1), (27, 1), (28, 1), (29, 1), (31, 1)])
+  tab.press_in("Mute", "l")
+  for beat in ["1", "390,795,301", "781,590,601", "1,172,385,901"] {
+    expect text_of(tab, ".position b") == beat
+    for width in phones {
+      tab.resize(width, 800)
+      expect_crank_to_fit(tab)
+    }
+
+    tab.click("Crank +390,795,300")
   }
 }
