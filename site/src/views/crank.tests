@@ -1,10 +1,14 @@
+import json
 import random
-import test_tabs { BoundingBox, BrowserTab, css }
+import test_tabs { BoundingBox, BrowserTab, css, open_blank_tab }
 import ../helpers {
   SilentSpeaker, build, call_midnight, listen, open_chapel, open_with, sounded, text_of,
 }
+import ../rules/bench { Rival }
 import ../rules/level { Level }
 import ../rules/puzzle { Puzzle }
+import ../rules/stretch { last_beat }
+import ../rules/wheel { Wheel }
 import ../sound/speaker { Speaker }
 
 with test_tabs, Speaker = SilentSpeaker {}
@@ -210,5 +214,50 @@ test "so does the longest stride there is, as the beat passes a billion" {
     }
 
     tab.click("Crank +390,795,300")
+  }
+}
+
+// Nobody could crank to the far beats by hand, so this saves a bench that's already there. All its
+// wheels are striking.
+fn set_bench(tab: BrowserTab, level: Level, laps: [Int], latched: Int, beat: Size) {
+  rivals = List.filled_by(laps.size, i => Rival {
+    wheel: Wheel.through(beat, laps[i]),
+    is_latched: i < latched,
+  })
+
+  bench = `{"axles":` + json.encode(rivals) + `,"beat":` + "{beat}}"
+  visit = `{"puzzle":` + json.encode(Puzzle { level, number: 1 }) + `,"bench":` + bench + "}"
+  tab.store(:local, "chime-tower-journal", `{"visits":[` + visit + "]}")
+  expect text_of(tab, ".position b") == beat.with_commas()
+}
+
+// These are measured from the crank, since a click may scroll the page.
+fn button_boxes(tab: BrowserTab) -> List<BoundingBox> {
+  crank = tab.bounding_box(css(".crank"))
+  buttons = tab.bounding_boxes(css(".crank button"))
+  buttons.map(box => BoundingBox { ..box, x: box.x - crank.x, y: box.y - crank.y })
+}
+
+test "on any bench, beat and screen, the crank is in its box, and its buttons are in one place" {
+  set_time_limit(300s)
+
+  // No laps of these levels make longer strides.
+  (level, laps) =
+    each((Level.cathedral, [31, 29, 28, 27, 25, 23][..]), (Level.observatory, [99, 98, 97, 95][..]))
+  has_touch = each(true, false)
+  var rng = random.new(Int(level) * 2 + if has_touch { 1 } else { 0 })
+  tab = open_blank_tab()
+  if has_touch { tab.add_touch_screen() }
+  tab.visit("/?tower={level.name}-1")
+  for width in [320, rng.between(321, 359), 360, 390, rng.between(391, 859), 860, 1366] {
+    tab.resize(width, 800)
+    set_bench(tab, level, laps, 0, 1)
+    places = button_boxes(tab)
+    drawn = (rng.between(1, laps.size), rng.between(1, 10.pow(rng.between(3, 11))))
+    for (latched, beat) in [drawn, (laps.size, last_beat)] {
+      set_bench(tab, level, laps, latched, beat)
+      expect_crank_to_fit(tab)
+      expect button_boxes(tab) == places
+    }
   }
 }
