@@ -121,7 +121,8 @@ The proofs cover the game's rules, in rules/, whenever that code finishes. That 
 - Within par, that solver finds the dealt wheels and no others, for the first 20 towers of the first five levels. By its sets, 41 towers of each slow level keep the four rules of what's dealt, the lesson among them, and the stretches that ten endings name tell them all apart.
 - Each wheel strikes on the beat that was last chosen for it, through 50 drawn moves at each level, with reloads and visits to other towers among them.
 - Next strike agrees with turning the crank by hand, on 2,000 drawn benches.
-- The crank's line and its sound agree with a count by hand, and so with each other, and cranking costs no candle or call, through 60 drawn turns at each level. The line fits from 320 pixels up without moving the crank's buttons. It's in one status region with the beat, but nobody has tried that with a screen reader.
+- The crank's line and its sound agree with a count by hand, and so with each other, and cranking costs no candle or call, through 60 drawn turns at each level. The line is in one status region with the beat, but nobody has tried that with a screen reader.
+- From 320 pixels up, the crank's buttons, beat and line stay in its box, the page doesn't scroll sideways, and no stride, beat or line moves the buttons. That's tried at seven widths, with a touch screen and without, up to the longest stride and the last beat, but in just one set of fonts.
 - Each Tower, Bench and Both in the notebook, and T and B, play what a count by hand gives and leave the save as it was, after each step of six games that go on past their end.
 - Each wrong call is sounded, and is still explained at the end and after a reload, in 15 drawn games that are won, lost or given up.
 - The wheels of each level's first 1,000 towers, and of 999 more, stay as they were dealt, or at a slow level the first 100 and 99 more. The page itself deals 21 chosen towers the same way, and opens a save in today's format.

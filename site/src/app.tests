@@ -40,6 +40,19 @@ test "seven levels, a full log and a wheel of 99 fit a phone and a laptop" {
   }
 }
 
+test "the longest numbers elsewhere fit the narrowest phone, before the end and after it" {
+  set_time_limit(300s)
+  tab = open_with(each("cathedral-1", "observatory-2"), [999_999_999_999], [])
+  tab.resize(320, 800)
+  tab.click("Add wheel 1")
+  for i in 0..3 {
+    call_midnight(tab, 999_999_999_990 - i)
+    expect not tab.overflows_horizontally(css("html, .panel, .panel header, .miss"))
+  }
+
+  expect tab.count(css(".ending .miss")) == 3
+}
+
 test "no words stick out above or below their panel" {
   set_time_limit(300s)
   tab = open_with("cathedral-1", [1], [(31, 22)])

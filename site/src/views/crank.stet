@@ -26,6 +26,7 @@ pub view Crank() {
       <Icon name={icons.rotate_ccw}/>
     </button>
     <button
+      class="back"
       aria-label="Crank back"
       disabled={session.bench.previous_stop() is none}
       on.click={moves.crank(bench => bench.turn_back())}
