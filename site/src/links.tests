@@ -1,6 +1,8 @@
 // Which tower an address opens, and what the page says of one that names none.
+import random
 import test_tabs { css }
 import ./helpers { SilentSpeaker, open_with, text_of }
+import ./rules/level { Level }
 import ./sound/speaker { Speaker }
 
 with test_tabs, Speaker = SilentSpeaker {}
@@ -21,4 +23,41 @@ test "capitals don't matter, and the bare address is left alone" {
   tab.visit(address)
   expect text_of(tab, "h2") == title and tab.count(css(".toast")) == 0
   expect tab.address() == address
+}
+
+// Each of these spoils a name, wherever it's put.
+const slips: List<Text> = [".", "-", "_", "x", ")", "/", "%20", "%0A", "%E2%80%93", "%FF", "%"]
+
+test "whatever the link, it opens the tower that it names, or owns up and is put right" {
+  set_time_limit(300s)
+  level = Level.all[each(0..7)]
+  var rng = random.new(Int(level))
+  number = rng.between(1, 999_999)
+  tab = open_with("chapel-3", [1], [])
+  var name = ""
+  for c in level.name.chars {
+    name += if rng.chance(0.5) { "{c}".upper_ascii() } else { "{c}" }
+  }
+
+  code = "{name}-{number}"
+  tab.visit("/?tower={code}")
+  expect text_of(tab, "h2, .toast") == "{level.title} No. {number}"
+
+  var spoiled: List<Text> = ["", name, "{number}", "{name}{number}", "{name}-{number + 999_999}"]
+  for at in [0, rng.below(code.size), code.size] {
+    spoiled.push("{code[..at]}{slips[rng.below(slips.size)]}{code[at..]}")
+  }
+
+  for link in spoiled {
+    tab.visit("/?tower={link}")
+    expect text_of(tab, "h2") == "Chapel No. 3" and tab.address() == "/?tower=chapel-3"
+    expect tab.is_visible("That link doesn't name a tower, so this is Chapel No. 3.")
+  }
+}
+
+test "an address with no tower in it stays as it is, with no message" {
+  tab = open_with("chapel-3", [1], [])
+  address = each("/?from=abbey-7", "/?towers=abbey-7", "/#tower=abbey-7")
+  tab.visit(address)
+  expect text_of(tab, "h2, .toast") == "Chapel No. 3" and tab.address() == address
 }

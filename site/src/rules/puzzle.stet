@@ -25,6 +25,11 @@ pub proof fn a_link_names_its_puzzle(puzzle: Puzzle) {
   claim Puzzle.from_code(puzzle.code()) == puzzle
 }
 
+pub proof fn capitals_make_no_difference(puzzle: Puzzle, name: Str) {
+  require name.lower_ascii() == puzzle.level.name
+  claim Puzzle.from_code("{name}-{puzzle.number}") == puzzle
+}
+
 // Saved games and shared links name only the puzzle, so changing what this deals would spoil them.
 pub fn Puzzle.deal(self) -> Tower {
   claim suit(@level, result.wheels)
