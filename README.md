@@ -29,7 +29,9 @@ Games are saved in the browser, in one save for all the towers. That has three l
 - A browser that's killed may lose its last minute of play.
 - If the save can't be read at all, every tower starts afresh.
 
-An address such as `?tower=abbey-7` is the same tower for everyone. Press `?` for help and the keys.
+An address such as `?tower=abbey-7` is the same tower for everyone. Capitals in the name don't matter, and nothing else is guessed at. An address with no `tower` opens the one that you last played. So does one whose tower can't be read, but the page then says so, until you dismiss that or open another tower, and puts the open tower in the address without adding a step for Back.
+
+Press `?` for help and the keys.
 
 ### Changing a wheel's lap
 
@@ -63,7 +65,7 @@ The proofs cover the game's rules, in rules/, whenever that code finishes. That 
 - A stretch is the chosen beat and the eleven after it, and each beat's strength is exactly the number of wheels that strike on it.
 - Every tower keeps these rules: its laps all differ, and its wheels do all strike together, but not by beat 60. Its midnight is the first beat on which they do.
 - A dealt tower has its level's number of wheels and range of laps, and a slow one's midnight is after beat 10,000.
-- A tower's name in a link reads back as the same level and number.
+- A tower's name in a link reads back as the same level and number, whichever of its letters are capitals.
 - A slow tower's log is beats 1 to 120 with their true strengths, and burns no candle. No other tower has one.
 - The one or two stretches that a slow tower's ending names do tell apart all the sets of wheels that were found to fit its log. If any two of the stretches on offer would do that, the search succeeds. It's only tested that every set is found, that the named stretches start from 121 to 360, and that just one is named if that's enough.
 
@@ -129,6 +131,7 @@ The proofs cover the game's rules, in rules/, whenever that code finishes. That 
 - The page's words, controls and notes are the same in a pair of towers that have sounded the same, at each level, through a game that stops just short of the last call. For the gatehouses, every element's classes, styles and labels are compared too, at two points in that game.
 - The notebook, the crank and the call form encourage a full, matching bench just when it keeps the rules, on chapel benches of every kind that are judged by trying each beat.
 - The crank advises listening just while the form would take a new stretch and the page isn't saying that you've heard enough, after every move of 12 drawn games.
+- A link that's spoiled, in eight ways at each level, opens the last tower played, says so and has its address put right.
 - A tab that missed another's save keeps that tab's games, and gives back no candle or call. If its bench is out of date, the first move on it only brings it up to date.
 - Both fields read a beat with its commas or without, in browsers set to seven languages. Each says what it takes just when an entry is no beat, on drawn entries, and with no candles too.
 - Each beat's strength can be read back from the loudness of the samples, and six wheels don't clip. The sound has been measured, but nobody has judged it by ear.

@@ -1,7 +1,9 @@
 import icons { Icon }
+import router
 import widgets/dialog
 import widgets/toasts
 import widgets/tooltips
+import ./rules/puzzle { Puzzle }
 import ./sound/speaker { BrowserSpeaker, Speaker }
 import ./state/calipers
 import ./state/commands
@@ -24,6 +26,18 @@ task leave_tower {
   playback.stop()
   playback.cue_log(1)
   calipers.put_down()
+}
+
+// The message has no time limit, since a link may open in a tab that nobody is looking at. It goes
+// with this task when another tower opens, as it would no longer be true.
+task own_up_to_a_bad_link {
+  restart on session.puzzle
+
+  code = router.query("tower") else return
+  if Puzzle.from_code(code) is not none { return }
+  router.replace(router.with_current_query("?tower={session.puzzle.code()}"))
+  message = "That link doesn't name a tower, so this is {session.puzzle.title()}."
+  _ = await toasts.show_with_button(message, "OK", kind: :warning, duration: 0s)
 }
 
 view Page() {

@@ -1,6 +1,6 @@
 // Which tower an address opens, and what the page says of one that names none.
 import random
-import test_tabs { css }
+import test_tabs { css, open_tab, wait }
 import ./helpers { SilentSpeaker, open_with, text_of }
 import ./rules/level { Level }
 import ./sound/speaker { Speaker }
@@ -25,8 +25,27 @@ test "capitals don't matter, and the bare address is left alone" {
   expect tab.address() == address
 }
 
+test "putting the address right adds no step for Back, and keeps the rest of it" {
+  tab = open_tab("/?tower=chapel-2")
+  tab.visit("/?from=mail&tower{each("=abbey-7.", "")}")
+  expect tab.address() == "/?tower=gatehouse-1&from=mail"
+  tab.back()
+  expect text_of(tab, "h2, .toast") == "Chapel No. 2"
+  tab.forward()
+  expect text_of(tab, "h2, .toast") == "Gatehouse No. 1"
+}
+
+test "the message stays until it's dismissed, or another tower opens" {
+  tab = open_tab("/?tower=castle-2")
+  wait(10m)
+  expect tab.is_visible("That link doesn't name a tower, so this is Gatehouse No. 1.")
+  tab.click(each("OK", "Next gatehouse"))
+  wait(1s)
+  expect tab.count(css(".toast")) == 0
+}
+
 // Each of these spoils a name, wherever it's put.
-const slips: List<Text> = [".", "-", "_", "x", ")", "/", "%20", "%0A", "%E2%80%93", "%FF", "%"]
+const slips: List<Text> = [".", "-", "_", "x", ")", "/", "%20", "%0A", "%E2%80%93", "%FF", "%zz"]
 
 test "whatever the link, it opens the tower that it names, or owns up and is put right" {
   set_time_limit(300s)

@@ -13,12 +13,15 @@ pub type PuzzleNumber = Int where 1 <= it <= 999_999
 pub data Puzzle { level: Level, number: PuzzleNumber }
 pub Puzzle is Json
 
+pub fn Puzzle.title(self) -> Text { "{@level.title} No. {@number}" }
+
 // The puzzle's name in an address, such as "abbey-7".
 pub fn Puzzle.code(self) -> Text { "{@level.name}-{@number}" }
 
 pub fn Puzzle.from_code(code: Str) -> Puzzle? {
   (name, some(digits)) = code.cut('-') else return none
-  Puzzle { level: try Level.from_name(name), number: try PuzzleNumber.of(try digits.to_int()) }
+  level = try Level.from_name(name.lower_ascii())
+  Puzzle { level, number: try PuzzleNumber.of(try digits.to_int()) }
 }
 
 pub proof fn a_link_names_its_puzzle(puzzle: Puzzle) {

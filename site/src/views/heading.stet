@@ -27,7 +27,7 @@ pub view Heading() {
   live level = session.puzzle.level
 
   <div class="heading">
-    <h2>"{@level.title} No. {session.puzzle.number}"</h2>
+    <h2>{session.puzzle.title()}</h2>
     <Neighbor offset={-1} label="Previous {@level.name}"/>
     <Neighbor offset={1} label="Next {@level.name}"/>
     <p class="brief">

@@ -62,6 +62,11 @@ pub view Help() {
         "Listen where your guess would strike and another wouldn't. Two well-chosen stretches are always enough."
       </li>
     </ul>
+    <h3>"Links"</h3>
+    <p>
+      "A link opens the same tower for everyone, and capitals in its name don't matter. "
+      "If it names no tower, the page tells you which one it opened instead."
+    </p>
     <details>
       <summary>"Keyboard"</summary>
       <shortcuts.Sheet commands={commands.all}/>
