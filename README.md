@@ -14,7 +14,9 @@ It's written in Stet, whose pages are experimental, and has only been tried in C
 1. **Listen** from any beat up to 999,999,999,999. A stretch with a new beat in it burns a candle. The page counts the sets of wheels that still fit, so you know when you've heard enough.
 2. **Build** rival wheels, by picking two beats or by setting a lap on the bench. Play them alone or against the tower, and see which strikes they explain.
 3. **Crank** the bench, and latch each wheel as it strikes. The crank then stops only on that wheel's strikes, so its strides grow. That's the Chinese remainder theorem, done by hand. "Next strike", or N, goes forward to the nearest beat on which all the latched wheels and another strike, sounds it and latches nothing. It's disabled if there's none up to 999,999,999,999. While a bench that could be the tower's is latched on its own midnight, it fills in your call.
-4. **Call midnight.** You have three calls. A wrong one sounds that beat, and the third does so a second before the ending's chimes, which are all that "Hear midnight" plays. However the game ends, the ending lists the wrong calls that you paid for, in order. There's a star for finding it, one for doing so on the first call, and one for keeping within par.
+4. **Call midnight.** You have three calls. There's a star for finding it, one for doing so on the first call, and one for keeping within par.
+
+A wrong call sounds its beat. The third does so a second before the ending's chimes, and "Hear midnight" doesn't repeat it. However the game ends, the ending lists the wrong calls that you paid for, in order.
 
 A call is *spared*, and so costs nothing, sounds nothing and is no clue, if its beat is 60 or less, was called before, was heard with a wheel silent, or is later than a beat on which you've heard every wheel strike, in a stretch or by a wrong call. The page gives the first of these reasons that applies, and for the last it names the earliest such beat that you've heard so far. A call that only reasoning about laps rules out still costs one, even when just one set fits. A call that's paid for in a save stays paid.
 

@@ -44,6 +44,10 @@ pub fn call_midnight(tab: BrowserTab, beat: Int) {
   tab.click("Call midnight")
 }
 
+pub fn give_up(tab: BrowserTab) {
+  for button in ["Give up", "Show the wheels"] { tab.click(button) }
+}
+
 pub fn cell(beat: Int) -> Text { css("[data-beat='{beat}']") }
 
 pub fn text_of(tab: BrowserTab, selector: Str) -> Text { tab.texts(css(selector)).join(" | ") }

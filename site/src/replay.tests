@@ -1,7 +1,9 @@
 // Replaying what's been heard, in the keeper's log or in a stretch.
 import random
 import test_tabs { BrowserTab, css, wait }
-import ./helpers { SilentSpeaker, build, listen, open_lighthouse, open_with, sounded, text_of }
+import ./helpers {
+  SilentSpeaker, build, give_up, listen, open_lighthouse, open_with, sounded, text_of,
+}
 import ./rules/level { Level }
 import ./rules/puzzle { Puzzle }
 import ./rules/wheel { Wheel }
@@ -17,10 +19,6 @@ fn rang_on(instrument: Instrument, start: Int) -> List<Int> {
   var beats = List<Int>()
   for i, strength in sounded(instrument) { beats.grow_by(strength, start + i) }
   beats
-}
-
-fn give_up(tab: BrowserTab) {
-  for button in ["Give up", "Show the wheels"] { tab.click(button) }
 }
 
 test "the log's Tower plays its first twelve beats, and so does T" {

@@ -40,6 +40,14 @@ test "the help explains the tower's answer to the crank, and where there's none"
   expect tab.has_text(role(:dialog), each("answers each turn", "only on beats that you've heard"))
 }
 
+test "the help explains a change of lap, wrong calls, replaying the log and links" {
+  tab = open_chapel()
+  tab.press("?")
+  for words in ["beat that you chose", "the ending lists", "from 1 to 109", "capitals"] {
+    expect tab.has_text(role(:dialog), words)
+  }
+}
+
 test "the example's loud beat is the one that its caption names" {
   tab = open_chapel()
   expect text_of(tab, ".bells:has(svg + svg)") == "8" and tab.has_text(css("figcaption"), "beat 8")

@@ -9,6 +9,8 @@ import ./session
 
 pub fn listen(stretch: Stretch) -> Hearing {
   hearing = session.change_game(game => game.listen(stretch))
+
+  // Listening within the log also chooses what its own buttons play.
   if LogStart.of(stretch.start) is some(start) { playback.cue_log(start) }
   match hearing {
     :fresh => playback.play(:first_hearing, stretch)

@@ -1,17 +1,14 @@
 import random
-import test_tabs { BrowserTab, css, open_tab, wait }
+import test_tabs { css, open_tab, wait }
 import ../helpers {
-  SilentSpeaker, call_midnight, listen, open_chapel, open_lighthouse, open_with, sounded, text_of,
+  SilentSpeaker, call_midnight, give_up, listen, open_chapel, open_lighthouse, open_with, sounded,
+  text_of,
 }
 import ../rules/puzzle { Puzzle }
 import ../rules/solver { solutions, sounds_in }
 import ../sound/speaker { Speaker }
 
 with test_tabs, Speaker = SilentSpeaker {}
-
-fn give_up(tab: BrowserTab) {
-  for button in ["Give up", "Show the wheels"] { tab.click(button) }
-}
 
 // Two of the six sets strike on 146, and differ first on 156. So no earlier stretch would do.
 const lesson_learned =

@@ -35,9 +35,8 @@ pub view Help() {
       <li>
         <b>"Call midnight. "</b>
         "It always comes, and never before beat {quiet_beats + 1}. You have {calls_allowed} calls. "
-        "A wrong one sounds its beat, and the ending lists those that you paid for. "
         "There's a star for finding it, one for doing so on the first call, and one for burning no "
-        "more candles than par."
+        "more candles than par. A wrong call sounds its beat, and the ending lists those that you paid for."
       </li>
     </ol>
     <h3>"Slow towers"</h3>
