@@ -6,12 +6,15 @@ import ./stretch { Stretch, stretch_size }
 // The twelve beats from here are the log's last.
 pub const last_log_start = Level.lighthouse.log_size - stretch_size + 1
 
+claim last_log_start == 109
+
 pub type LogStart = Int where 1 <= it <= last_log_start
 
 // Wherever it starts, and even after the end, a replay of the log is free and plays what's noted
 // there.
 pub proof fn the_log_replays_as_noted(game: Game, start: LogStart) {
   require game.level.is_slow()
+
   spec played = game.clues_in(Stretch { start })
   claim game.is_free(Stretch { start }) and played.size == 12
   claim every i, clue in played { clue == game.log()[start - 1 + i] }

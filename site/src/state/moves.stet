@@ -38,7 +38,10 @@ pub fn call(beat: Beat) -> Verdict {
   }
 
   // The ending's chimes would cut off a wrong call, so they let it ring first.
-  if session.game.is_over() { show_ending(if verdict == :wrong { 1s } else { 0s }) }
+  if session.game.is_over() {
+    show_ending(if verdict == :wrong { 1s } else { 0s })
+  }
+
   verdict
 }
 
