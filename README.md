@@ -26,10 +26,7 @@ The page tells you the rules that every tower keeps: its laps all differ, and it
 
 If a matching bench is short of a wheel, the crank advises listening further only while the game is on, a candle is left, and the page isn't saying that you've heard enough. Otherwise it says that, if your wheels are right, the rest are silent on every beat you've heard.
 
-Games are saved in the browser, in one save for all the towers. That has three limits:
-- If two tabs make moves at the same instant, one may be lost.
-- A browser that's killed may lose its last minute of play.
-- If the save can't be read at all, every tower starts afresh.
+Games are saved in the browser, in one save for all the towers.
 
 An address such as `?tower=abbey-7` is the same tower for everyone. Capitals in the name don't matter, and nothing else is guessed at. An address with no `tower` opens the one that you last played. So does one whose tower can't be read, but the page then says so, until you dismiss that or open another tower, and puts the open tower in the address without adding a step for Back.
 
@@ -58,6 +55,18 @@ A lighthouse has three wheels and an observatory four, with laps from 40 to 99. 
 - **What's dealt.** From 6 to 30 sets of wheels fit the log. Listening straight on, from 121 and 133, leaves more than one. Some two stretches tell them all apart. Midnight is after beat 10,000. The count, and the judging of benches and calls, make no use of these four. Lighthouse No. 1 is a lesson, with laps of 71, 76 and 90 that first strike on beats 10, 2 and 6.
 - **The ending,** however it came, names one or two stretches that would have told apart all the sets that fit the log. It looks among those that start from 121 to 360, and names just one if that's enough. A tower is dealt only if this finds some.
 - A slow wheel is drawn with a tooth for every three beats.
+
+## Known limits
+
+The owner accepts these as they are.
+
+- If two tabs make moves at the same instant, one of the moves may be lost.
+- A browser that's killed may lose its last minute of play.
+- If the save can't be read at all, every tower starts afresh, with no message.
+- Gatehouses repeat. Nos. 43 and 44 have the same wheels.
+- The keys turn the crank while the bench is empty, though the crank isn't shown.
+- After a reload, Back to the bare address opens the tower that was last played.
+- Chromium's lists take a doubled digit as "the next one", so typing 88 in a lap gives 81. The arrow keys reach such numbers.
 
 ## What's proved
 
