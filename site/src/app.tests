@@ -2,12 +2,41 @@ import random
 import test_tabs { css, open_blank_tab, open_tab, wait }
 import unicode
 import ./helpers {
-  SilentSpeaker, build, call_midnight, cell, listen, open_chapel, open_with, text_of,
+  SilentSpeaker, build, call_midnight, cell, listen, open_chapel, open_with, rang_on, text_of,
+  wheel_shown,
 }
 import ./rules/typed_beat { TypedBeat }
 import ./sound/speaker { Speaker }
 
 with test_tabs, Speaker = SilentSpeaker {}
+
+// README.md takes a newcomer through this game, so change the two together.
+test "a first game can be played as README.md shows it" {
+  tab = open_tab("/")
+  expect text_of(tab, "h2") == "Gatehouse No. 1"
+  tab.click("Listen")
+  expect rang_on(:bell, 1) == [2, 9, 10]
+  wait(6s)
+  expect text_of(tab, ".suspects") == "4 sets of wheels fit what you've heard."
+  tab.click("Listen")
+  expect rang_on(:bell, 13) == [18, 22]
+  wait(6s)
+  expect text_of(tab, ".suspects") == "Only one set of wheels fits. You've heard enough."
+
+  for beat in [2, 10, 9, 22] { tab.click(cell(beat)) }
+  expect wheel_shown(tab) == "8/2" and wheel_shown(tab, number: 2) == "13/9"
+  expect text_of(tab, ".agreement") == "Matched | Matched"
+
+  tab.click("Next strike")
+  expect text_of(tab, ".position") == "Bench at beat 2"
+  for button in ["Latch wheel 1", "Next strike"] { tab.click(button) }
+  expect text_of(tab, ".position") == "Bench at beat 74" and tab.value("Midnight is beat") == ""
+  tab.click("Latch wheel 2")
+  expect tab.value("Midnight is beat") == "74"
+
+  tab.click("Call midnight")
+  expect text_of(tab, ".ending h3") == "Midnight, on beat 74!" and tab.count(css(".earned")) == 3
+}
 
 test "the largest tower fits a phone, a tablet and a small laptop" {
   set_time_limit(300s)

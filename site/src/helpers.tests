@@ -50,7 +50,14 @@ pub fn give_up(tab: BrowserTab) {
 
 pub fn cell(beat: Int) -> Text { css("[data-beat='{beat}']") }
 
+pub fn level_link(title: Str) -> Text { css("nav a", showing: title) }
+
 pub fn text_of(tab: BrowserTab, selector: Str) -> Text { tab.texts(css(selector)).join(" | ") }
+
+// A wheel on the bench, as its lap and its first strike.
+pub fn wheel_shown(tab: BrowserTab, number: Int = 1) -> Text {
+  "{tab.value("Lap of wheel {number}")}/{tab.value("First strike of wheel {number}")}"
+}
 
 // For each beat of the stretch, how many marks match the selector.
 pub fn marks(tab: BrowserTab, start: Int, selector: Str = ".unexplained") -> List<Int> {
@@ -76,6 +83,13 @@ pub fn sounded(instrument: Instrument) -> List<Int> {
   }
 
   strengths
+}
+
+// The beats on which an instrument last sounded, if the first of the twelve was `start`.
+pub fn rang_on(instrument: Instrument, start: Int) -> List<Int> {
+  var beats = List<Int>()
+  for i, strength in sounded(instrument) { beats.grow_by(strength, start + i) }
+  beats
 }
 
 fn nearest(number: F64) -> Int { number.round().to_int() else panic("it isn't finite") }

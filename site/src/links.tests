@@ -1,7 +1,7 @@
 // Which tower an address opens, and what the page says of one that names none.
 import random
-import test_tabs { css, open_tab, wait }
-import ./helpers { SilentSpeaker, open_with, text_of }
+import test_tabs { BrowserTab, css, open_tab, wait }
+import ./helpers { SilentSpeaker, level_link, listen, open_with, text_of }
 import ./rules/level { Level }
 import ./sound/speaker { Speaker }
 
@@ -79,4 +79,28 @@ test "an address with no tower in it stays as it is, with no message" {
   address = each("/?from=abbey-7", "/?towers=abbey-7", "/#tower=abbey-7")
   tab.visit(address)
   expect text_of(tab, "h2, .toast") == "Chapel No. 3" and tab.address() == address
+}
+
+fn from_the_bare_address_to_the_abbey() -> BrowserTab {
+  tab = open_tab("/")
+  listen(tab, 1)
+  tab.click(level_link("Abbey"))
+  listen(tab, 13)
+  tab
+}
+
+test "Back to the bare address opens the tower that it had" {
+  tab = from_the_bare_address_to_the_abbey()
+  tab.back()
+  expect text_of(tab, "h2, .stretch h4, .toast") == "Gatehouse No. 1 | Beats 1–12"
+}
+
+test "after a reload, Back to the bare address opens the tower last played, and loses no game" {
+  tab = from_the_bare_address_to_the_abbey()
+  tab.reload()
+  tab.back()
+  expect tab.address() == "/"
+  expect text_of(tab, "h2, .stretch h4, .toast") == "Abbey No. 1 | Beats 13–24"
+  tab.click(level_link("Gatehouse"))
+  expect text_of(tab, "h2, .stretch h4") == "Gatehouse No. 1 | Beats 1–12"
 }

@@ -2,7 +2,7 @@
 import random
 import test_tabs { BrowserTab, css, wait }
 import ./helpers {
-  SilentSpeaker, build, give_up, listen, open_lighthouse, open_with, sounded, text_of,
+  SilentSpeaker, build, give_up, listen, open_lighthouse, open_with, rang_on, sounded, text_of,
 }
 import ./rules/level { Level }
 import ./rules/puzzle { Puzzle }
@@ -13,13 +13,6 @@ import ./sound/synth { Instrument }
 with test_tabs, Speaker = SilentSpeaker {}
 
 const log_start = "Replay from beat"
-
-// The beats on which an instrument last sounded, if the first of the twelve was `start`.
-fn rang_on(instrument: Instrument, start: Int) -> List<Int> {
-  var beats = List<Int>()
-  for i, strength in sounded(instrument) { beats.grow_by(strength, start + i) }
-  beats
-}
 
 test "the log's Tower plays its first twelve beats, and so does T" {
   tab = open_lighthouse()

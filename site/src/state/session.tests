@@ -58,6 +58,24 @@ test "a damaged record doesn't cost the other towers their games" {
   expect text_of(tab, "nav .stars, .stretch h4") == "★ 3 | Beats 1–12"
 }
 
+test "a save that can't be read starts every tower afresh, with no message, and its text is kept" {
+  tab = open_chapel()
+  call_midnight(tab, 173)
+  expect text_of(tab, "nav .stars") == "★ 3"
+  text = tab.stored(:local, "chime-tower-journal") else panic("nothing was saved")
+  cut = text[..text.size - 2]
+  tab.store(:local, "chime-tower-journal", cut)
+  tab.reload()
+  expect text_of(tab, ".candles, .calls") == "4 candles left | 3 calls left"
+  expect tab.count(css("nav .stars, .toast")) == 0
+
+  listen(tab, 1)
+  tab.reload()
+  expect text_of(tab, ".candles") == "3 candles left"
+  expect tab.stored(:local, "chime-tower-journal") != cut
+  expect tab.stored_keys(:local).any(key => tab.stored(:local, key) == cut)
+}
+
 fn drawn_visit(level: Level, edit rng: random.Rng) -> Visit {
   var built = Bench(level.wheel_count)
   built.mount(rng.below(level.wheel_count), Wheel { lap: rng.between(5, 14), first: 1 })

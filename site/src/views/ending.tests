@@ -162,3 +162,12 @@ test "however a game goes, each wrong call that's paid for is sounded, and stays
     tab.reload()
   }
 }
+
+test "Another gatehouse may have the very wheels that were just shown" {
+  tab = open_tab("/?tower=gatehouse-43")
+  give_up(tab)
+  expect text_of(tab, ".revealed span") == "Every 8 | from beat 4 | Every 17 | from beat 6"
+  tab.click("Another gatehouse")
+  call_midnight(tab, 108)
+  expect text_of(tab, "h2") == "Gatehouse No. 44" and tab.count(css(".earned")) == 3
+}

@@ -1,10 +1,10 @@
 import test_tabs { css, open_tab }
-import ../helpers { SilentSpeaker, call_midnight, cell, listen, open_chapel, sounded, text_of }
+import ../helpers {
+  SilentSpeaker, call_midnight, cell, give_up, level_link, listen, open_chapel, sounded, text_of,
+}
 import ../sound/speaker { Speaker }
 
 with test_tabs, Speaker = SilentSpeaker {}
-
-fn level_link(title: Str) -> Text { css("nav a", showing: title) }
 
 test "each level says what's hidden in it" {
   tab = open_tab("/")
@@ -50,6 +50,17 @@ test "wins lead from the cathedral to the lighthouse and the observatory, and no
   expect text_of(tab, ".ending a") == "Another observatory"
   expect tab.texts(css("nav a"))[4..]
     == ["Cathedral 6 wheels ★ 3", "Lighthouse 3 wheels ★ 3", "Observatory 4 wheels ★ 3"]
+}
+
+test "the arrows stop at the first and last towers, and Another goes round to one that isn't over" {
+  tab = open_tab("/?tower=gatehouse-1")
+  expect tab.is_visible("Next gatehouse") and not tab.is_visible("Previous gatehouse")
+  give_up(tab)
+  tab.visit("/?tower=gatehouse-999999")
+  expect tab.is_visible("Previous gatehouse") and not tab.is_visible("Next gatehouse")
+  give_up(tab)
+  tab.click("Another gatehouse")
+  expect text_of(tab, "h2") == "Gatehouse No. 2"
 }
 
 test "leaving a tower stops its sound and drops what was half done, but keeps the game" {

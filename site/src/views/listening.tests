@@ -67,6 +67,23 @@ test "a double click burns only one candle" {
   expect text_of(tab, ".candles") == "2 candles left"
 }
 
+test "a second Enter burns no second candle" {
+  tab = open_chapel()
+  for _ in 0..2 { tab.press_in("From beat", "enter") }
+  expect text_of(tab, ".candles") == "3 candles left" and tab.value("From beat") == "13"
+}
+
+test "straight after a listen, an entry that's no beat is refused, unless the tower is slow" {
+  (code, refusals) = each(("chapel-1", 1), ("lighthouse-1", 0))
+  tab = open_tab("/?tower={code}")
+  for text in ["146", "soon"] {
+    tab.type("From beat", text)
+    tab.click("Listen")
+  }
+
+  expect tab.count(css(".refusal")) == refusals and text_of(tab, ".candles") == "3 candles left"
+}
+
 test "a count that was cut short isn't given as exact" {
   tab = open_tab("/?tower=cathedral-1")
   listen(tab, 1)

@@ -1,7 +1,7 @@
 import random
 import test_tabs { BrowserTab, css, wait }
 import ../helpers {
-  SilentSpeaker, build, cell, listen, marks, open_chapel, open_with, sounded, text_of,
+  SilentSpeaker, build, cell, listen, marks, open_chapel, open_with, sounded, text_of, wheel_shown,
 }
 import ../rules/level { Level }
 import ../sound/speaker { Speaker }
@@ -83,10 +83,6 @@ test "a new wheel has a lap of its own, and a repeated lap gets a warning" {
   expect tab.is_focused("Lap of wheel 2") and tab.count(css(".twins")) == 0
   tab.click("Lap of wheel 2, one less")
   expect tab.count(css(".twins")) == 1
-}
-
-fn wheel_shown(tab: BrowserTab, number: Int = 1) -> Text {
-  "{tab.value("Lap of wheel {number}")}/{tab.value("First strike of wheel {number}")}"
 }
 
 test "typing a lap keeps the first strike, though it passes through a shorter one" {
