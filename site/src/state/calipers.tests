@@ -1,5 +1,5 @@
 import test_tabs { BrowserTab, css }
-import ../helpers { SilentSpeaker, cell, listen, open_chapel, text_of }
+import ../helpers { SilentSpeaker, cell, listen, open_chapel, open_with, text_of }
 import ../sound/speaker { Speaker }
 
 with test_tabs, Speaker = SilentSpeaker {}
@@ -58,6 +58,23 @@ test "a wheel can be built from the keyboard" {
   tab.focus(cell(1))
   for key in ["end", "left", "enter", "left", "left", "left", "enter"] { tab.press(key) }
   expect tab.value("Lap of wheel 1") == "3" and tab.value("First strike of wheel 1") == "2"
+}
+
+test "the keyboard builds a wheel from the log, a stretch or one of each" {
+  tab = open_with("lighthouse-1", [146, 220], [])
+  tab.focus(cell(2))
+  for key in ["right", "enter", "end", "enter", "left", "enter"] { tab.press(key) }
+
+  // Tab passes the stretch's Tower, Bench and Both.
+  for _ in 0..4 { tab.press("tab") }
+  for _ in 146..152 { tab.press("right") }
+  tab.press("enter")
+  for key in ["right", "right", "enter", "tab", "tab", "tab", "tab", "end", "left", "enter"] {
+    tab.press(key)
+  }
+
+  expect text_of(tab, ".axles .lap") == "90 | 71 | 76"
+  expect text_of(tab, ".agreement") == "Matched | Matched | Matched"
 }
 
 test "Undo takes off the wheel that was just built, unless it's been changed" {

@@ -1,7 +1,8 @@
 import random
 import test_tabs { BrowserTab, css, open_blank_tab, open_tab, wait }
 import ../helpers {
-  SilentSpeaker, call_midnight, latch_all, listen, open_chapel, open_with, sounded, text_of,
+  SilentSpeaker, call_midnight, latch_all, listen, open_chapel, open_lighthouse, open_with, sounded,
+  text_of,
 }
 import ../sound/speaker { Speaker }
 import ./crank { crank_to_midnight }
@@ -168,6 +169,23 @@ test "the reason that's shown for a spared call keeps up with what's heard after
   expect text_of(tab, ".spared") == no_later_than("635")
   listen(tab, 2000)
   expect text_of(tab, ".spared") == already_heard("2,000")
+}
+
+test "a call in the log is spared, and one beyond it is a clue that outlasts a reload" {
+  tab = open_lighthouse()
+  for beat in [78, 100, 120] {
+    call_midnight(tab, beat)
+    expect text_of(tab, ".spared")
+      == "You've already heard that beat {beat} isn't midnight. That call wasn't counted."
+  }
+
+  call_midnight(tab, 146)
+  for _ in 0..2 {
+    expect text_of(tab, ".candles, .suspects, .calls")
+      == "4 candles left | 4 sets of wheels fit what you've heard. | 2 calls left"
+    expect text_of(tab, ".log .beat-number") == "2 | 6 | 10 | 78 | 81 | 96"
+    tab.reload()
+  }
 }
 
 test "a call that only reasoning about laps rules out still costs one" {

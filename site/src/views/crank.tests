@@ -66,6 +66,17 @@ test "Next strike, or its key, goes to each strike in turn, sounds it and latche
   }
 }
 
+test "the lesson's wheels are cranked to midnight in three presses" {
+  tab = open_with("lighthouse-1", [], [(71, 10), (76, 2), (90, 6)])
+  for (beat, wheel) in [("2", 2), ("1,446", 3), ("158,766", 1)] {
+    tab.click("Next strike")
+    expect text_of(tab, ".position") == "Bench at beat {beat}"
+    tab.click("Latch wheel {wheel}")
+  }
+
+  expect tab.value("Midnight is beat") == "158766" and tab.is_disabled("Next strike")
+}
+
 test "with no strike to go to, Next strike is disabled, and its key does nothing" {
   tab = open_with("chapel-1", [], [(6, 5), (10, 2)])
   for _ in 0..2 { tab.click("Next strike") }

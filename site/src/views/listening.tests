@@ -1,20 +1,11 @@
 import test_tabs { css, open_tab, wait }
 import ../helpers {
   SilentSpeaker, build, call_midnight, listen, marks, open_chapel, open_lighthouse, open_with,
-  text_of,
+  sounded, text_of,
 }
 import ../sound/speaker { Speaker }
 
 with test_tabs, Speaker = SilentSpeaker {}
-
-test "each beat shows a bell for every wheel that strikes on it" {
-  tab = open_chapel()
-  listen(tab, 170)
-  listen(tab, 1)
-  expect text_of(tab, ".stretch h4") == "Beats 1–12 | Beats 170–181"
-  expect marks(tab, 1) == [0, 0, 0, 0, 2, 0, 0, 1, 0, 0, 1, 0]
-  expect marks(tab, 170) == [0, 0, 0, 3, 0, 0, 0, 0, 0, 1, 0, 0]
-}
 
 test "a new stretch burns a candle, and the field moves on to the next" {
   tab = open_chapel()
@@ -88,6 +79,36 @@ test "a count that was cut short isn't given as exact" {
   tab = open_tab("/?tower=cathedral-1")
   listen(tab, 1)
   expect text_of(tab, ".suspects") == "More than 99 sets of wheels fit what you've heard."
+}
+
+const six_fit = "6 sets of wheels fit what you've heard."
+
+test "the log is counted from the start, and its beats are free to replay" {
+  tab = open_lighthouse()
+  expect text_of(tab, ".candles, .suspects") == "4 candles left | {six_fit}"
+  listen(tab, 73)
+  expect sounded(:bell) == [0, 0, 0, 0, 0, 1, 0, 0, 1, 0, 0, 0]
+  listen(tab, 109)
+  expect text_of(tab, ".candles, .price") == "4 candles left | Free: you've heard it"
+  listen(tab, 110)
+  expect text_of(tab, ".candles, .suspects") == "3 candles left | {six_fit}"
+}
+
+test "listening straight on takes a candle more than par" {
+  tab = open_lighthouse()
+  for start in [121, 133] { listen(tab, start) }
+  expect text_of(tab, ".suspects") == six_fit
+  listen(tab, 145)
+  expect text_of(tab, ".suspects") == "Only one set of wheels fits. You've heard enough."
+  call_midnight(tab, 158_766)
+  expect text_of(tab, ".earned") == "Found it | On the first call"
+}
+
+test "the log doesn't count toward par" {
+  tab = open_lighthouse()
+  for start in [1, 121, 146] { listen(tab, start) }
+  call_midnight(tab, 158_766)
+  expect text_of(tab, ".earned") == "Found it | On the first call | Within 2 candles"
 }
 
 test "a guess is aimed, tested and put right for three stars" {

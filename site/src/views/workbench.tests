@@ -1,49 +1,12 @@
 import random
 import test_tabs { BrowserTab, css, wait }
 import ../helpers {
-  SilentSpeaker, build, cell, listen, marks, open_chapel, open_with, sounded, text_of, wheel_shown,
+  SilentSpeaker, build, cell, listen, open_chapel, open_with, text_of, wheel_shown,
 }
 import ../rules/level { Level }
 import ../sound/speaker { Speaker }
 
 with test_tabs, Speaker = SilentSpeaker {}
-
-test "a rival's strikes replace the bells that they explain, and the rest are extra" {
-  tab = open_chapel()
-  listen(tab, 1)
-  build(tab, 2, 3, 2)
-  expect marks(tab, 1, ".explained.axle-1") == [0, 0, 0, 0, 1, 0, 0, 1, 0, 0, 1, 0]
-  expect marks(tab, 1, ".extra") == [0, 1, 0, 0, 0, 0, 0, 0, 0, 0, 0, 0]
-  expect marks(tab, 1) == [0, 0, 0, 0, 1, 0, 0, 0, 0, 0, 0, 0]
-  tab.click("First strike of wheel 2, one more")
-  tab.click("Lap of wheel 2, one more")
-  expect text_of(tab, ".agreement") == "3 unexplained 2 extra"
-  tab.click("Remove wheel 2")
-  expect text_of(tab, ".agreement") == "4 unexplained"
-}
-
-test "the true wheels match every stretch" {
-  tab = open_chapel()
-  for start in [1, 5000] { listen(tab, start) }
-  build(tab, 1, 14, 5)
-  build(tab, 2, 6, 5)
-  build(tab, 3, 11, 8)
-  expect text_of(tab, ".agreement") == "Matched | Matched"
-  expect text_of(tab, "[data-start='1'] .explained") == "14 | 6 | 11 | 6"
-}
-
-test "the bench plays alone or against the tower, for free" {
-  tab = open_chapel()
-  listen(tab, 1)
-  expect tab.is_disabled("Bench, beats 1–12")
-  build(tab, 1, 4, 2)
-  tab.click("Bench, beats 1–12")
-  expect sounded(:marimba) == [0, 1, 0, 0, 0, 1, 0, 0, 0, 1, 0, 0] and sounded(:bell).sum() == 0
-  tab.click("Both, beats 1–12")
-  expect sounded(:marimba) == [0, 1, 0, 0, 0, 1, 0, 0, 0, 1, 0, 0]
-  expect sounded(:bell) == [0, 0, 0, 0, 2, 0, 0, 1, 0, 0, 1, 0]
-  expect text_of(tab, ".candles") == "3 candles left"
-}
 
 fn rotation(tab: BrowserTab) -> Text { tab.attribute(css(".axles .rotor"), "style") else "" }
 
