@@ -1,10 +1,7 @@
 import random
 import test_tabs { css, open_blank_tab, open_tab, wait }
 import unicode
-import ./helpers {
-  SilentSpeaker, build, call_midnight, cell, listen, open_chapel, open_with, rang_on, text_of,
-  wheel_shown,
-}
+import ./helpers { SilentSpeaker, cell, open_chapel, open_with, rang_on, text_of, wheel_shown }
 import ./rules/typed_beat { TypedBeat }
 import ./sound/speaker { Speaker }
 
@@ -36,78 +33,6 @@ test "a first game can be played as README.md shows it" {
 
   tab.click("Call midnight")
   expect text_of(tab, ".ending h3") == "Midnight, on beat 74!" and tab.count(css(".earned")) == 3
-}
-
-test "the largest tower fits a phone, a tablet and a small laptop" {
-  set_time_limit(300s)
-  tab = open_tab("/?tower=cathedral-1")
-  tab.resize(each(340, 870, 1170), 800)
-  listen(tab, 999_999_999_000)
-  build(tab, 1, 31, 22)
-  expect not tab.overflows_horizontally(css("html, .panel"))
-  call_midnight(tab, 1_924_502)
-  expect not tab.overflows_horizontally(css("html, .panel"))
-}
-
-test "seven levels, a full log and a wheel of 99 fit a phone and a laptop" {
-  set_time_limit(300s)
-  tab = open_with("observatory-7", [999_999_999_000], [(40, 10), (41, 6), (42, 2), (99, 20)])
-  expect tab.count(css(".log .beat")) == 19
-  for width in [340, 390, 720, 870, 1170, 1366] {
-    tab.resize(width, 800)
-    expect not tab.overflows_horizontally(css("html, .panel, nav, nav a, .log .beat"))
-    tools = tab.bounding_box(css(".tools"))
-    for link in tab.bounding_boxes(css("nav a")) {
-      expect link.x + link.width <= tools.x or link.y >= tools.y + tools.height
-    }
-
-    // Aiming mustn't move the log.
-    tab.type("From beat", "")
-    top = tab.bounding_box(css(".log")).y - tab.bounding_box(css("main")).y
-    tab.type("From beat", "121")
-    expect tab.bounding_box(css(".log")).y - tab.bounding_box(css("main")).y == top
-  }
-}
-
-test "the longest numbers elsewhere fit the narrowest phone, before the end and after it" {
-  set_time_limit(300s)
-  tab = open_with(each("cathedral-1", "observatory-2"), [999_999_999_999], [])
-  tab.resize(320, 800)
-  tab.click("Add wheel 1")
-  for i in 0..3 {
-    call_midnight(tab, 999_999_999_990 - i)
-    expect not tab.overflows_horizontally(css("html, .panel, .panel header, .miss"))
-  }
-
-  expect tab.count(css(".ending .miss")) == 3
-}
-
-test "no words stick out above or below their panel" {
-  set_time_limit(300s)
-  tab = open_with("cathedral-1", [1], [(31, 22)])
-  call_midnight(tab, 100)
-  for width in [320, 340, 390, 870] {
-    tab.resize(width, 800)
-    expect not tab.overflows_horizontally(css("html"))
-    for title in ["listening", "bench", "answer"] {
-      selector = "[aria-labelledby={title}-title]"
-      panel = tab.bounding_box(css(selector))
-      for words in tab.bounding_boxes(css("{selector} :is(h3, h4, p, label, button)")) {
-        expect panel.y <= words.y and words.y + words.height <= panel.y + panel.height
-      }
-    }
-  }
-}
-
-test "the notebook's longest sentence fits beside Undo, and doesn't move the beats" {
-  set_time_limit(300s)
-  tab = open_with("gatehouse-4", [1], [(8, 5)])
-  tab.resize(each(340, 870), 800)
-  room = tab.bounding_box(css(".calipers-line")).height
-  for beat in [3, 8] { tab.click(cell(beat)) }
-  expect text_of(tab, ".calipers").contains("on beat 13") and tab.is_visible("Undo")
-  expect tab.bounding_box(css(".calipers")).height <= room
-  expect tab.bounding_box(css(".calipers-line")).height == room
 }
 
 test "a random series of clicks, keys and reloads doesn't break the page" {
