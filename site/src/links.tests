@@ -104,3 +104,10 @@ test "after a reload, Back to the bare address opens the tower last played, and 
   tab.click(level_link("Gatehouse"))
   expect text_of(tab, "h2, .stretch h4") == "Gatehouse No. 1 | Beats 1–12"
 }
+
+test "the copied link names the open tower" {
+  tab = open_tab(each("/", "/#top", "/?tower=nonsense"))
+  tab.click("Copy a link")
+  link = tab.copied() else ""
+  expect link.starts_with("http") and link.ends_with("/?tower=gatehouse-1")
+}

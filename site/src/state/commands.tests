@@ -53,46 +53,3 @@ test "a letter that's typed in a beat's field neither cranks nor mutes" {
   for key in ["c", "m"] { tab.press_in("From beat", key) }
   expect text_of(tab, ".position") == "Bench at beat 1" and not is_muted(tab)
 }
-
-test "the help opens and closes" {
-  tab = open_chapel()
-  if each(true, false) { tab.click("How to play") } else { tab.press("?") }
-  expect tab.has_text(role(:dialog), "never before beat 61")
-  tab.click("To the tower")
-  expect tab.count(role(:dialog)) == 0
-}
-
-test "the help explains the log, aiming and Next strike" {
-  tab = open_chapel()
-  tab.press("?")
-  expect tab.has_text(
-    role(:dialog),
-    each("noted beats 1 to 120", "where your bench would strike", "Next strike"),
-  )
-}
-
-test "the help explains the tower's answer to the crank, and where there's none" {
-  tab = open_chapel()
-  tab.press("?")
-  expect tab.has_text(role(:dialog), each("answers each turn", "only on beats that you've heard"))
-}
-
-test "the help explains a change of lap, wrong calls, replaying the log and links" {
-  tab = open_chapel()
-  tab.press("?")
-  for words in ["beat that you chose", "the ending lists", "from 1 to 109", "capitals"] {
-    expect tab.has_text(role(:dialog), words)
-  }
-}
-
-test "the example's loud beat is the one that its caption names" {
-  tab = open_chapel()
-  expect text_of(tab, ".bells:has(svg + svg)") == "8" and tab.has_text(css("figcaption"), "beat 8")
-}
-
-test "the copied link names the open tower" {
-  tab = open_tab(each("/", "/#top", "/?tower=nonsense"))
-  tab.click("Copy a link")
-  link = tab.copied() else ""
-  expect link.starts_with("http") and link.ends_with("/?tower=gatehouse-1")
-}

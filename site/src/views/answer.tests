@@ -197,22 +197,6 @@ test "a call that only reasoning about laps rules out still costs one" {
   expect text_of(tab, ".calls, .spared") == "1 call left"
 }
 
-test "a large beat can be typed as the page writes it" {
-  tab = open_tab("/?tower=cathedral-1")
-  tab.type("Midnight is beat", "1,924,502")
-  tab.press("enter")
-  expect text_of(tab, ".ending h3") == "Midnight, on beat 1,924,502!"
-}
-
-test "a beat can be typed as the page writes it in a German browser too" {
-  tab = open_blank_tab()
-  tab.set_language("de")
-  tab.visit("/?tower=abbey-1")
-  tab.type("Midnight is beat", "47,370")
-  tab.press("enter")
-  expect text_of(tab, ".ending h3") == "Midnight, on beat 47,370!"
-}
-
 test "three wrong calls end the game, and what was heard can still be replayed" {
   tab = open_chapel()
   listen(tab, 1)

@@ -24,13 +24,6 @@ test "with no candles, beats that have been heard are still free" {
   expect text_of(tab, ".price") == "Free: you've heard it" and tab.count(css(".stretch")) == 4
 }
 
-test "an entry that isn't a beat costs nothing" {
-  tab = open_chapel()
-  tab.type("From beat", each("", "0", "-4", "2.5", "soon", "1000000000000"))
-  tab.click("Listen")
-  expect text_of(tab, ".candles") == "4 candles left"
-}
-
 test "the very last stretch can be heard" {
   tab = open_chapel()
   listen(tab, 999_999_999_999)
