@@ -1,6 +1,9 @@
 import test_tabs { css, open_blank_tab, open_tab, wait }
-import ./helpers { SilentSpeaker, cell, open_with, rang_on, text_of, wheel_shown }
+import ./helpers {
+  SilentSpeaker, cell, listen, open_chapel, open_with, rang_on, sounded, text_of, wheel_shown,
+}
 import ./sound/speaker { Speaker }
+import ./views/crank { crank_to_midnight }
 
 with test_tabs, Speaker = SilentSpeaker {}
 
@@ -30,6 +33,37 @@ test "a first game can be played as README.md shows it" {
 
   tab.click("Call midnight")
   expect text_of(tab, ".ending h3") == "Midnight, on beat 74!" and tab.count(css(".earned")) == 3
+}
+
+test "a whole game: listen, build, crank, and call the beat that the bench found" {
+  tab = open_chapel()
+  for start in [1, 13] { listen(tab, start) }
+  crank_to_midnight(tab)
+  expect tab.value("Midnight is beat") == "173" and tab.count(css(".ending")) == 0
+  tab.click("Call midnight")
+
+  expect text_of(tab, ".ending h3") == "Midnight, on beat 173!" and tab.is_focused(css(".ending"))
+  expect text_of(tab, ".earned") == "Found it | On the first call | Within 2 candles"
+  expect text_of(tab, ".revealed li")
+    == "6 Every 6 from beat 5 | 11 Every 11 from beat 8 | 14 Every 14 from beat 5"
+  expect sounded(:bell) == [1, 0, 0, 0, 0, 1, 0, 0, 0, 0, 0, 3]
+  expect tab.count(css(".revealed .striking")) == 1
+  wait(6s)
+  expect tab.count(css(".revealed .striking")) == 3
+}
+
+test "leaving a tower stops its sound and drops what was half done, but keeps the game" {
+  tab = open_chapel()
+  listen(tab, 1)
+  tab.click(cell(5))
+  tab.type("Midnight is beat", "99")
+  tab.click("Listen")
+  tab.click("Next chapel")
+  expect sounded(:bell).sum() == 0 and tab.count(css(".stretch")) == 0
+  expect tab.value("From beat") == "1" and tab.value("Midnight is beat") == ""
+  tab.back()
+  expect tab.count(css(".stretch")) == 2 and tab.value("From beat") == "25"
+  expect tab.count(css(".sounding, .beat[aria-pressed=true]")) == 0
 }
 
 test "a random series of clicks, keys and reloads doesn't break the page" {

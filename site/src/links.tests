@@ -17,7 +17,11 @@ test "a link that names no tower says which one it opened, and then names that" 
   expect text_of(tab, "h2") == "Abbey No. 3" and tab.count(css(".toast")) == 0
 }
 
-test "capitals don't matter, and the bare address is left alone" {
+test "before anything is played, a link that names no tower opens Gatehouse No. 1" {
+  expect text_of(open_tab("/?tower=chapel-0"), "h2") == "Gatehouse No. 1"
+}
+
+test "a link's capitals don't matter, and the bare address is left alone" {
   tab = open_with("abbey-3", [1], [])
   (address, title) = each(("/?tower=Abbey-7", "Abbey No. 7"), ("/", "Abbey No. 3"))
   tab.visit(address)
@@ -25,7 +29,7 @@ test "capitals don't matter, and the bare address is left alone" {
   expect tab.address() == address
 }
 
-test "putting the address right adds no step for Back, and keeps the rest of it" {
+test "putting a bad link right adds no step for Back, and keeps the rest of the address" {
   tab = open_tab("/?tower=chapel-2")
   tab.visit("/?from=mail&tower{each("=abbey-7.", "")}")
   expect tab.address() == "/?tower=gatehouse-1&from=mail"
@@ -35,7 +39,7 @@ test "putting the address right adds no step for Back, and keeps the rest of it"
   expect text_of(tab, "h2, .toast") == "Gatehouse No. 1"
 }
 
-test "the message stays until it's dismissed, or another tower opens" {
+test "a bad link's message stays until it's dismissed, or another tower opens" {
   tab = open_tab("/?tower=castle-2")
   wait(10m)
   expect tab.is_visible("That link doesn't name a tower, so this is Gatehouse No. 1.")

@@ -64,7 +64,8 @@ test "a link always has the same wheels" {
 }
 
 // The other tests run as native code, but the page deals in JavaScript.
-test "the page deals those wheels too" with test_tabs, Speaker = SilentSpeaker {} {
+test "the page deals a link's wheels just as native code does"
+    with test_tabs, Speaker = SilentSpeaker {} {
   (code, wheels) = dealt[each(0..dealt.size)]
   tab = open_tab("/?tower={code}")
   for button in ["Give up", "Show the wheels"] { tab.click(button) }

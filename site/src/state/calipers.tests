@@ -44,7 +44,7 @@ test "Escape, or the same beat again, drops the pick" {
   expect text_of(tab, ".calipers") == "From beat 11, pick the wheel's next strike."
 }
 
-test "a full bench is left as it is" {
+test "picking two beats leaves a full bench as it is" {
   tab = after_two_stretches()
   for beat in [5, 11, 5, 19, 8, 19, 8, 11] { tab.click(cell(beat)) }
   expect text_of(tab, ".agreement") == "Matched | Matched"

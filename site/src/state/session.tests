@@ -49,6 +49,17 @@ test "a saved call stays paid for, even if it would be spared today" {
   expect text_of(tab, ".calls") == "1 call left" and tab.count(css(".miss")) == 2
 }
 
+test "a tower starts afresh if its saved bench is one that no play could leave" {
+  tab = open_tab("/")
+  build(tab, 1, 9, 1)
+  tab.click("Latch wheel 1")
+  text = tab.stored(:local, "chime-tower-journal") else panic("nothing was saved")
+  (good, bad) = each((`"lap":9`, `"lap":0`), (`"beat":1`, `"beat":2`), ("gatehouse", "abbey"))
+  tab.store(:local, "chime-tower-journal", text.replace(good, bad))
+  tab.reload()
+  expect tab.is_visible("Add wheel 1")
+}
+
 test "a damaged record doesn't cost the other towers their games" {
   tab = open_blank_tab()
   tab.store(:local, "chime-tower-journal", earlier_save.replace(`"lap":9`, `"lap":0`))
@@ -215,16 +226,4 @@ test "the game can be played when nothing can be saved" {
   for start in [1, 13] { listen(tab, start) }
   call_midnight(tab, 173)
   expect text_of(tab, ".candles") == "2 candles left" and tab.count(css(".earned")) == 3
-}
-
-test "a damaged address or save starts afresh" {
-  tab = open_tab("/?tower=chapel-0")
-  expect text_of(tab, "h2") == "Gatehouse No. 1"
-  build(tab, 1, 9, 1)
-  tab.click("Latch wheel 1")
-  text = tab.stored(:local, "chime-tower-journal") else panic("nothing was saved")
-  (good, bad) = each((`"lap":9`, `"lap":0`), (`"beat":1`, `"beat":2`), ("gatehouse", "abbey"))
-  tab.store(:local, "chime-tower-journal", text.replace(good, bad))
-  tab.reload()
-  expect tab.is_visible("Add wheel 1")
 }

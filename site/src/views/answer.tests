@@ -9,23 +9,6 @@ import ./crank { crank_to_midnight }
 
 with test_tabs, Speaker = SilentSpeaker {}
 
-test "a whole game: listen, build, crank, and call the beat that the bench found" {
-  tab = open_chapel()
-  for start in [1, 13] { listen(tab, start) }
-  crank_to_midnight(tab)
-  expect tab.value("Midnight is beat") == "173" and tab.count(css(".ending")) == 0
-  tab.click("Call midnight")
-
-  expect text_of(tab, ".ending h3") == "Midnight, on beat 173!" and tab.is_focused(css(".ending"))
-  expect text_of(tab, ".earned") == "Found it | On the first call | Within 2 candles"
-  expect text_of(tab, ".revealed li")
-    == "6 Every 6 from beat 5 | 11 Every 11 from beat 8 | 14 Every 14 from beat 5"
-  expect sounded(:bell) == [1, 0, 0, 0, 0, 1, 0, 0, 0, 0, 0, 3]
-  expect tab.count(css(".revealed .striking")) == 1
-  wait(6s)
-  expect tab.count(css(".revealed .striking")) == 3
-}
-
 test "a beat isn't offered as midnight by wheels that can't be a tower's" {
   tab = open_with("chapel-1", [13], [(6, 5), (13, 6), (13, 6)])
   latch_all(tab)
@@ -42,14 +25,14 @@ test "a later meeting of the true wheels isn't offered as midnight" {
   expect tab.value("Midnight is beat") == "173" and tab.count(css(".aligned")) == 1
 }
 
-test "a bench that doesn't match leaves the player's own answer alone" {
+test "a bench that doesn't match leaves the call that the player typed alone" {
   tab = open_with("chapel-1", [1, 13], [(6, 5), (11, 8), (13, 5)])
   tab.type("Midnight is beat", "173")
   latch_all(tab)
   expect tab.value("Midnight is beat") == "173" and tab.count(css(".aligned")) == 0
 }
 
-test "an offer is taken back when a new stretch refutes it, unless the player has typed over it" {
+test "a call that the bench filled in goes when a stretch refutes it, unless it's been typed over" {
   tab = open_with("gatehouse-7", [1], [(7, 5), (17, 10)])
   latch_all(tab)
   expect tab.value("Midnight is beat") == "61"
@@ -197,16 +180,6 @@ test "a call that only reasoning about laps rules out still costs one" {
   expect text_of(tab, ".calls, .spared") == "1 call left"
 }
 
-test "three wrong calls end the game, and what was heard can still be replayed" {
-  tab = open_chapel()
-  listen(tab, 1)
-  for beat in [100, 101, 102] { call_midnight(tab, beat) }
-  expect text_of(tab, ".ending h3") == "Midnight came on beat 173."
-  expect tab.count(css(".earned, form")) == 0
-  tab.click("Tower, beats 1–12")
-  expect sounded(:bell)[4] == 2
-}
-
 test "giving up asks first" {
   tab = open_chapel()
   tab.click("Give up")
@@ -217,11 +190,12 @@ test "giving up asks first" {
   expect text_of(tab, ".ending h3") == "Midnight came on beat 173."
 }
 
-test "a win rings a peal, and a loss tolls once" {
-  (last_call, bells) = each((173, 9), (102, 1))
+test "going back while asked about giving up doesn't give up the other tower" {
   tab = open_chapel()
-  for beat in [100, 101, last_call] { call_midnight(tab, beat) }
-  if last_call != 173 { wait(1200ms) }
-  played = Speaker.play.calls.last() else panic("nothing was played")
-  expect played.args.notes.count(note => note.instrument == :great_bell) == bells
+  tab.click("Next chapel")
+  tab.click("Give up")
+  expect tab.is_visible("Show the wheels")
+  tab.back()
+  expect not tab.is_visible("Show the wheels")
+  expect text_of(tab, "h2, .calls") == "Chapel No. 1 | 3 calls left"
 }

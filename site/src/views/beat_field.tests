@@ -13,7 +13,7 @@ test "a large beat can be typed as the page writes it" {
   expect text_of(tab, ".ending h3") == "Midnight, on beat 1,924,502!"
 }
 
-test "a beat can be typed as the page writes it in a German browser too" {
+test "a beat can be typed as the page writes it in a German browser" {
   tab = open_blank_tab()
   tab.set_language("de")
   tab.visit("/?tower=abbey-1")

@@ -50,10 +50,29 @@ test "the stretches that the ending names do tell apart every set that fits the 
   expect said.contains(" all {sets.size} sets ")
 }
 
-test "a tower with no log ends without such advice" {
+test "a tower with no log ends without saying where to have listened" {
   tab = open_chapel()
   give_up(tab)
   expect tab.count(css(".ending")) == 1 and tab.count(css(".hindsight")) == 0
+}
+
+test "three wrong calls end the game, and what was heard can still be replayed" {
+  tab = open_chapel()
+  listen(tab, 1)
+  for beat in [100, 101, 102] { call_midnight(tab, beat) }
+  expect text_of(tab, ".ending h3") == "Midnight came on beat 173."
+  expect tab.count(css(".earned, form")) == 0
+  tab.click("Tower, beats 1–12")
+  expect sounded(:bell)[4] == 2
+}
+
+test "a win rings a peal, and a loss tolls once" {
+  (last_call, bells) = each((173, 9), (102, 1))
+  tab = open_chapel()
+  for beat in [100, 101, last_call] { call_midnight(tab, beat) }
+  if last_call != 173 { wait(1200ms) }
+  played = Speaker.play.calls.last() else panic("nothing was played")
+  expect played.args.notes.count(note => note.instrument == :great_bell) == bells
 }
 
 // The ending's chimes in Chapel No. 1, which are beats 162 to 173.
@@ -108,7 +127,7 @@ test "a win lists only the wrong calls that were paid for" {
   expect tab.count(css(".earned")) == 2
 }
 
-test "a win on the first call lists nothing" {
+test "a win on the first call lists no wrong calls" {
   tab = open_chapel()
   call_midnight(tab, 173)
   expect tab.count(css(".ending")) == 1 and tab.count(css(".misses, .miss")) == 0

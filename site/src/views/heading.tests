@@ -1,7 +1,5 @@
 import test_tabs { css, open_tab }
-import ../helpers {
-  SilentSpeaker, call_midnight, cell, give_up, level_link, listen, open_chapel, sounded, text_of,
-}
+import ../helpers { SilentSpeaker, call_midnight, give_up, level_link, open_chapel, text_of }
 import ../sound/speaker { Speaker }
 
 with test_tabs, Speaker = SilentSpeaker {}
@@ -61,28 +59,4 @@ test "the arrows stop at the first and last towers, and Another goes round to on
   give_up(tab)
   tab.click("Another gatehouse")
   expect text_of(tab, "h2") == "Gatehouse No. 2"
-}
-
-test "leaving a tower stops its sound and drops what was half done, but keeps the game" {
-  tab = open_chapel()
-  listen(tab, 1)
-  tab.click(cell(5))
-  tab.type("Midnight is beat", "99")
-  tab.click("Listen")
-  tab.click("Next chapel")
-  expect sounded(:bell).sum() == 0 and tab.count(css(".stretch")) == 0
-  expect tab.value("From beat") == "1" and tab.value("Midnight is beat") == ""
-  tab.back()
-  expect tab.count(css(".stretch")) == 2 and tab.value("From beat") == "25"
-  expect tab.count(css(".sounding, .beat[aria-pressed=true]")) == 0
-}
-
-test "going back while asked about giving up doesn't give up the other tower" {
-  tab = open_chapel()
-  tab.click("Next chapel")
-  tab.click("Give up")
-  expect tab.is_visible("Show the wheels")
-  tab.back()
-  expect not tab.is_visible("Show the wheels")
-  expect text_of(tab, "h2, .calls") == "Chapel No. 1 | 3 calls left"
 }

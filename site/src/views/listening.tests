@@ -68,7 +68,7 @@ test "straight after a listen, an entry that's no beat is refused, unless the to
   expect tab.count(css(".refusal")) == refusals and text_of(tab, ".candles") == "3 candles left"
 }
 
-test "a count that was cut short isn't given as exact" {
+test "past 99 sets of wheels, the page says only that more than 99 fit" {
   tab = open_tab("/?tower=cathedral-1")
   listen(tab, 1)
   expect text_of(tab, ".suspects") == "More than 99 sets of wheels fit what you've heard."
@@ -76,7 +76,7 @@ test "a count that was cut short isn't given as exact" {
 
 const six_fit = "6 sets of wheels fit what you've heard."
 
-test "the log is counted from the start, and its beats are free to replay" {
+test "the sets that fit the log are counted at once, and listening within it is free" {
   tab = open_lighthouse()
   expect text_of(tab, ".candles, .suspects") == "4 candles left | {six_fit}"
   listen(tab, 73)
@@ -87,7 +87,7 @@ test "the log is counted from the start, and its beats are free to replay" {
   expect text_of(tab, ".candles, .suspects") == "3 candles left | {six_fit}"
 }
 
-test "listening straight on takes a candle more than par" {
+test "in the lesson, listening straight on takes a candle more than par" {
   tab = open_lighthouse()
   for start in [121, 133] { listen(tab, start) }
   expect text_of(tab, ".suspects") == six_fit
@@ -169,6 +169,6 @@ test "aiming advises a listen only while one is allowed and still needed" {
   expect text_of(tab, ".aim").ends_with("Listen there to test it.") == (game == 0)
 }
 
-test "the old levels have no aiming" {
+test "a tower that isn't slow has no aiming" {
   expect open_with("chapel-1", [], [(6, 5)]).count(css(".aim")) == 0
 }

@@ -52,12 +52,12 @@ test "wheels that meet too early are pointed out wherever the crank stands" {
   }
 }
 
-test "beat 60 is too early" {
+test "a bench that first meets on beat 60 is too early to be a tower's" {
   tab = open_with("gatehouse-5", [1], [(7, 4), (17, 9)])
   expect text_of(tab, ".calipers") == too_early(60)
 }
 
-test "beat 61 is late enough, and nothing gives away that the tower has other wheels" {
+test "a bench that first meets on beat 61 is encouraged, though the tower has other wheels" {
   tab = open_with("gatehouse-7", [1], [(7, 5), (17, 10)])
   expect text_of(tab, ".calipers") == promise
   expect text_of(tab, ".crank-hint").starts_with("Crank until a wheel strikes")
