@@ -1,4 +1,6 @@
 import test_tabs { BrowserTab, css, open_tab, wait }
+import ./rules/puzzle { Puzzle }
+import ./rules/wheel { Wheel }
 import ./sound/speaker { Speaker }
 import ./sound/synth { Instrument, Note }
 
@@ -29,6 +31,11 @@ pub fn open_with(code: Str, starts: [Int], wheels: [(Int, Int)]) -> BrowserTab {
   for start in starts { listen(tab, start) }
   for axle, (lap, first) in wheels { build(tab, axle + 1, lap, first) }
   tab
+}
+
+// The same, for a puzzle and wheels that a test has drawn.
+pub fn open_puzzle(puzzle: Puzzle, starts: [Int], wheels: [Wheel]) -> BrowserTab {
+  open_with(puzzle.code(), starts, wheels.map(wheel => (wheel.lap, wheel.first)))
 }
 
 // Cranks on to each wheel's strike in turn, and latches it. The wheels have to meet.

@@ -1,7 +1,8 @@
 import random
 import test_tabs { css }
-import ../helpers { SilentSpeaker, latch_all, open_with, text_of }
+import ../helpers { SilentSpeaker, latch_all, open_puzzle, text_of }
 import ../sound/speaker { Speaker }
+import ./by_hand { rings }
 import ./puzzle { Puzzle }
 import ./stretch { Stretch }
 import ./suspects { wheels_of }
@@ -14,7 +15,7 @@ type Kind = same_lap | never_meet | too_early | lawful
 // Three of a chapel's wheels have begun again by the last beat that this tries.
 fn first_meeting(wheels: [Wheel]) -> Int? {
   for beat in 1..=14 * 14 * 14 {
-    if wheels.all(wheel => beat % wheel.lap == wheel.first % wheel.lap) { return beat }
+    if wheels.all(wheel => rings(wheel, beat)) { return beat }
   }
 
   none
@@ -61,7 +62,7 @@ test "the page encourages a full, matching bench just when it could be a tower's
   var rng = random.stream(each(1..=6), Int(kind))
   stretch = Stretch { start: rng.between(1, 250) }
   (puzzle, wheels) = find_bench(kind, stretch, edit rng)
-  tab = open_with(puzzle.code(), [stretch.start], wheels.map(wheel => (wheel.lap, wheel.first)))
+  tab = open_puzzle(puzzle, [stretch.start], wheels)
   meeting = first_meeting(wheels)
   if meeting is not none { latch_all(tab) }
 

@@ -3,7 +3,8 @@ import sha256
 import test_tabs { css, open_tab }
 import ../helpers { SilentSpeaker }
 import ../sound/speaker { Speaker }
-import ./solver { solutions, sounds_in }
+import ./by_hand { sounds_in }
+import ./solver { solutions }
 
 test "a puzzle's code reads back" (puzzle: Puzzle) {
   expect Puzzle.from_code(puzzle.code()) == puzzle

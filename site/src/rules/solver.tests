@@ -1,5 +1,6 @@
 // A slow, plain solver, against which the search and the dealing are tested. It's written from the
 // rules alone, and has to stay free of their code.
+import ./by_hand { rings }
 import ./level { Level }
 import ./tower { Clue }
 import ./wheel { Wheel }
@@ -52,15 +53,6 @@ fn completions(chosen: [Wheel], rest: [Wheel], count: Int, owed: [Clue]) -> List
     )
   )
 }
-
-// What these wheels sound like in the stretches from these beats.
-pub fn sounds_in(wheels: [Wheel], starts: [Int]) -> List<Int> {
-  starts.flat_map(
-    start => List.filled_by(12, i => Int(wheels.count(wheel => rings(wheel, start + i))))
-  )
-}
-
-fn rings(wheel: Wheel, beat: Int) -> Bool { beat % wheel.lap == wheel.first % wheel.lap }
 
 // The wheels so far all strike on `beat`, and again after each `cycle`.
 fn first_meeting(wheels: [Wheel]) -> Int? {

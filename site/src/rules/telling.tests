@@ -1,5 +1,5 @@
 import random
-import ./solver { sounds_in }
+import ./by_hand { sounds_in }
 import ./tower { meeting_on }
 
 fn stretches_from(starts: [Int]) -> List<Stretch> { starts.map(start => Stretch { start }) }

@@ -1,8 +1,10 @@
 import random
 import test_tabs { BoundingBox, BrowserTab, css, open_blank_tab, role }
 import ../helpers {
-  SilentSpeaker, build, call_midnight, listen, open_chapel, open_with, sounded, text_of,
+  SilentSpeaker, build, call_midnight, listen, open_chapel, open_puzzle, open_with, sounded,
+  text_of,
 }
+import ../rules/by_hand { count_by_hand }
 import ../rules/level { Level }
 import ../rules/puzzle { Puzzle }
 import ../rules/wheel { Wheel }
@@ -167,7 +169,7 @@ test "whatever the moves, the crank advises a listen just while one is allowed a
   tower = puzzle.deal()
   slow = tower.wheels.max_by(wheel => wheel.lap) else panic("a tower has wheels")
   others = tower.wheels.filter(wheel => wheel != slow)
-  tab = open_with(puzzle.code(), [], others.map(wheel => (wheel.lap, wheel.first)))
+  tab = open_puzzle(puzzle, [], others)
   loop {
     could_help = would_hear_more(tab) and not text_of(tab, ".page").contains("You've heard enough")
     expect text_of(tab, ".crank-hint") == if could_help { listen_further } else { rest_are_silent }
@@ -324,10 +326,6 @@ test "a screen reader is given the beat and the line together" {
     == "Bench at beat 5 | Tower: 2 strikes. Bench: 1 strike."
 }
 
-fn count_by_hand(wheels: [Wheel], beat: Int) -> Int {
-  wheels.count(wheel => beat % wheel.lap == wheel.first % wheel.lap)
-}
-
 table spelled(strikes: Int?) -> Text {
   none    => "not heard yet"
   some(0) => "silent"
@@ -355,7 +353,7 @@ test "at every level, each turn shows and sounds just what's known to be true, f
   // One rival is the tower's, and the other needn't be. The stretch leaves a gap after any log.
   rivals = [hidden[0], Wheel { lap: level.shortest_lap, first: 2 }]
   start = level.log_size + 4
-  tab = open_with(puzzle.code(), [start], rivals.map(wheel => (wheel.lap, wheel.first)))
+  tab = open_puzzle(puzzle, [start], rivals)
   left = text_of(tab, ".candles, .calls, .suspects")
   tab.focus("Mute")
   for turn in 0..60 {

@@ -4,8 +4,9 @@ import ../helpers {
   SilentSpeaker, call_midnight, give_up, listen, open_chapel, open_lighthouse, open_with, sounded,
   text_of,
 }
+import ../rules/by_hand { count_by_hand, sounds_in }
 import ../rules/puzzle { Puzzle }
-import ../rules/solver { solutions, sounds_in }
+import ../rules/solver { solutions }
 import ../sound/speaker { Speaker }
 
 with test_tabs, Speaker = SilentSpeaker {}
@@ -159,7 +160,7 @@ test "however a game goes, each wrong call that's paid for is sounded, and stays
     sounds = Speaker.play.calls.size
     call_midnight(tab, beat)
     wait(800ms)
-    strikes = tower.wheels.count(wheel => beat % wheel.lap == wheel.first % wheel.lap)
+    strikes = count_by_hand(tower.wheels, beat)
     expect Speaker.play.calls[sounds..].count(call => not call.args.notes.is_empty()) == 1
     expect sounded(:bell) == [strikes, 0, 0, 0, 0, 0, 0, 0, 0, 0, 0, 0]
     said.push(

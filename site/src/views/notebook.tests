@@ -2,8 +2,9 @@ import random
 import test_tabs { BrowserTab, css, wait }
 import ../helpers {
   SilentSpeaker, build, call_midnight, cell, give_up, latch_all, listen, open_chapel,
-  open_lighthouse, open_with, rang_on, sounded, text_of,
+  open_lighthouse, open_puzzle, open_with, rang_on, sounded, text_of,
 }
+import ../rules/by_hand { count_by_hand, sounds_in }
 import ../rules/level { Level }
 import ../rules/puzzle { Puzzle }
 import ../rules/wheel { Wheel }
@@ -157,14 +158,15 @@ test "whatever the bench, the log has a mark for each strike, and no other beat"
   var rng = random.new(seed)
   level = if seed % 2 == 0 { Level.lighthouse } else { :observatory }
   puzzle = Puzzle { level, number: rng.between(2, 999_999) }
-  hidden = puzzle.deal().wheels.map(wheel => (wheel.lap, wheel.first))
-  rivals = [hidden[0], (rng.between(40, 99), rng.between(1, 40)), hidden[rng.below(2)]]
-  tab = open_with(puzzle.code(), [], rivals)
+  hidden = puzzle.deal().wheels
+  stray = Wheel { lap: rng.between(40, 99), first: rng.between(1, 40) }
+  rivals = [hidden[0], stray, hidden[rng.below(2)]]
+  tab = open_puzzle(puzzle, [], rivals)
 
   var shown = List<Text>()
   for beat in 1..=120 {
-    tower = hidden.count(((lap, first)) => beat % lap == first % lap)
-    bench = rivals.count(((lap, first)) => beat % lap == first % lap)
+    tower = count_by_hand(hidden, beat)
+    bench = count_by_hand(rivals, beat)
     if tower + bench == 0 { continue }
     shown.push("{beat}")
     marks = [".explained", ".unexplained", ".extra"].map(
@@ -233,16 +235,11 @@ test "T works straight after a start is chosen, and the arrow keys still choose 
   expect tab.value(log_start) == "73" and rang_on(:bell, 73) == [78, 81]
 }
 
-fn strengths_by_hand(wheels: [Wheel], start: Int) -> List<Int> {
-  List.filled_by(12, i => wheels.count(wheel => (start + i) % wheel.lap == wheel.first % wheel.lap))
-}
-
 fn expect_playing(tab: BrowserTab, piece: Str, start: Int, tower: [Wheel], bench: [Wheel]) {
   silence = List.filled(12, 0)
   expect tab.name_of(css(".players [aria-pressed=true]")) == "{piece}, beats {start}–{start + 11}"
-  expect sounded(:bell) == if piece == "Bench" { silence } else { strengths_by_hand(tower, start) }
-  expect sounded(:marimba)
-    == if piece == "Tower" { silence } else { strengths_by_hand(bench, start) }
+  expect sounded(:bell) == if piece == "Bench" { silence } else { sounds_in(tower, [start]) }
+  expect sounded(:marimba) == if piece == "Tower" { silence } else { sounds_in(bench, [start]) }
 }
 
 // Tries each button of the twelve beats from each of `starts`, and then the keys, which should play
@@ -283,7 +280,7 @@ test "all that's been heard can be replayed, truly and for free, before the end 
   puzzle = Puzzle { level, number: rng.between(2, 999_998) }
   tower = puzzle.deal().wheels
   bench = [tower[0], Wheel { lap: level.shortest_lap, first: 2 }]
-  tab = open_with(puzzle.code(), [], bench.map(wheel => (wheel.lap, wheel.first)))
+  tab = open_puzzle(puzzle, [], bench)
 
   // The log's start comes first, if there's a log, and then the stretches as they were heard.
   var starts: List<Int> = if level.is_slow() { [1] } else { [] }
