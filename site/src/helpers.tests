@@ -74,17 +74,29 @@ pub fn marks(tab: BrowserTab, start: Int, selector: Str = ".unexplained") -> Lis
   )
 }
 
+// This is spelled apart from state/session.stet, so that changing the key there fails the tests.
+pub const save_key = "chime-tower-journal"
+
+pub fn read_save(tab: BrowserTab) -> Text? { tab.stored(:local, save_key) }
+
+// The page hears of this as it would of another tab's move.
+pub fn write_save(tab: BrowserTab, text: Str?) { tab.store(:local, save_key, text) }
+
 pub data SilentSpeaker {}
 
 pub SilentSpeaker is Speaker {
   fn play(self, _notes: [Note]) {}
 }
 
+pub fn last_notes() -> List<Note> {
+  call = Speaker.play.calls.last() else panic("nothing was played")
+  call.args.notes
+}
+
 // How strongly an instrument sounds on each beat of what was last sent to the speaker.
 pub fn sounded(instrument: Instrument) -> List<Int> {
-  call = Speaker.play.calls.last() else panic("nothing was played")
   var strengths = List.filled(12, 0)
-  for note in call.args.notes {
+  for note in last_notes() {
     if note.instrument != instrument { continue }
     strengths[nearest(note.at / 0.44)] += nearest(note.volume / 0.12)
   }

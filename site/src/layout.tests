@@ -2,7 +2,9 @@
 import json
 import random
 import test_tabs { BoundingBox, BrowserTab, css, open_blank_tab, open_tab }
-import ./helpers { SilentSpeaker, build, call_midnight, cell, listen, open_with, text_of }
+import ./helpers {
+  SilentSpeaker, build, call_midnight, cell, listen, open_with, text_of, write_save,
+}
 import ./rules/bench { Rival }
 import ./rules/level { Level }
 import ./rules/puzzle { Puzzle }
@@ -141,7 +143,7 @@ fn set_bench(tab: BrowserTab, level: Level, laps: [Int], latched: Int, beat: Siz
 
   bench = `{"axles":` + json.encode(rivals) + `,"beat":` + "{beat}}"
   visit = `{"puzzle":` + json.encode(Puzzle { level, number: 1 }) + `,"bench":` + bench + "}"
-  tab.store(:local, "chime-tower-journal", `{"visits":[` + visit + "]}")
+  write_save(tab, `{"visits":[` + visit + "]}")
   expect text_of(tab, ".position b") == beat.with_commas()
 }
 

@@ -1,7 +1,7 @@
 import codec
 import sha256
 import test_tabs { css, open_tab }
-import ../helpers { SilentSpeaker }
+import ../helpers { SilentSpeaker, give_up }
 import ../sound/speaker { Speaker }
 import ./by_hand { sounds_in }
 import ./solver { solutions }
@@ -69,7 +69,7 @@ test "the page deals a link's wheels just as native code does"
     with test_tabs, Speaker = SilentSpeaker {} {
   (code, wheels) = dealt[each(0..dealt.size)]
   tab = open_tab("/?tower={code}")
-  for button in ["Give up", "Show the wheels"] { tab.click(button) }
+  give_up(tab)
   shown = tab.texts(css(".revealed span")).join(" ")
   expect shown.replace("Every ", "").replace(" from beat ", "/") == wheels
 }

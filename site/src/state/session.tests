@@ -2,7 +2,8 @@ import json
 import random
 import test_tabs { BrowserTab, css, open_blank_tab, open_tab }
 import ../helpers {
-  SilentSpeaker, build, call_midnight, cell, listen, open_chapel, open_with, text_of,
+  SilentSpeaker, build, call_midnight, cell, listen, open_chapel, open_with, read_save, save_key,
+  text_of, write_save,
 }
 import ../rules/level { Level }
 import ../rules/stretch { Stretch }
@@ -31,7 +32,7 @@ const earlier_save =
 
 test "a save that a player already has opens as the same games" {
   tab = open_blank_tab()
-  tab.store(:local, "chime-tower-journal", earlier_save)
+  write_save(tab, earlier_save)
   tab.visit("/")
   expect text_of(tab, "nav .stars, h2, .stretch h4, .position, .forward")
     == "★ 3 | Chapel No. 7 | Beats 85–96 | Bench at beat 10 | Crank +9"
@@ -43,8 +44,8 @@ test "a save that a player already has opens as the same games" {
 test "a saved call stays paid for, even if it would be spared today" {
   tab = open_chapel()
   call_midnight(tab, 635)
-  text = tab.stored(:local, "chime-tower-journal") else panic("nothing was saved")
-  tab.store(:local, "chime-tower-journal", text.replace("[635]", "[635,1097]"))
+  text = read_save(tab) else panic("nothing was saved")
+  write_save(tab, text.replace("[635]", "[635,1097]"))
   tab.reload()
   expect text_of(tab, ".calls") == "1 call left" and tab.count(css(".miss")) == 2
 }
@@ -53,16 +54,16 @@ test "a tower starts afresh if its saved bench is one that no play could leave" 
   tab = open_tab("/")
   build(tab, 1, 9, 1)
   tab.click("Latch wheel 1")
-  text = tab.stored(:local, "chime-tower-journal") else panic("nothing was saved")
+  text = read_save(tab) else panic("nothing was saved")
   (good, bad) = each((`"lap":9`, `"lap":0`), (`"beat":1`, `"beat":2`), ("gatehouse", "abbey"))
-  tab.store(:local, "chime-tower-journal", text.replace(good, bad))
+  write_save(tab, text.replace(good, bad))
   tab.reload()
   expect tab.is_visible("Add wheel 1")
 }
 
 test "a damaged record doesn't cost the other towers their games" {
   tab = open_blank_tab()
-  tab.store(:local, "chime-tower-journal", earlier_save.replace(`"lap":9`, `"lap":0`))
+  write_save(tab, earlier_save.replace(`"lap":9`, `"lap":0`))
   tab.visit("/?tower=chapel-7")
   listen(tab, 1)
   tab.reload()
@@ -73,9 +74,9 @@ test "a save that can't be read starts every tower afresh, with no message, and 
   tab = open_chapel()
   call_midnight(tab, 173)
   expect text_of(tab, "nav .stars") == "★ 3"
-  text = tab.stored(:local, "chime-tower-journal") else panic("nothing was saved")
+  text = read_save(tab) else panic("nothing was saved")
   cut = text[..text.size - 2]
-  tab.store(:local, "chime-tower-journal", cut)
+  write_save(tab, cut)
   tab.reload()
   expect text_of(tab, ".candles, .calls") == "4 candles left | 3 calls left"
   expect tab.count(css("nav .stars, .toast")) == 0
@@ -83,7 +84,7 @@ test "a save that can't be read starts every tower afresh, with no message, and 
   listen(tab, 1)
   tab.reload()
   expect text_of(tab, ".candles") == "3 candles left"
-  expect tab.stored(:local, "chime-tower-journal") != cut
+  expect read_save(tab) != cut
   expect tab.stored_keys(:local).any(key => tab.stored(:local, key) == cut)
 }
 
@@ -117,10 +118,10 @@ test "whatever is damaged in a record, the others are kept exactly, and so is th
   text = `{"visits":[` + records.join(",") + "]}"
 
   tab = open_blank_tab()
-  tab.store(:local, "chime-tower-journal", text)
+  write_save(tab, text)
   tab.visit("/?tower=chapel-1")
   for number in [1, 2] { tab.click("Add wheel {number}") }
-  kept = json.decode<Journal>(tab.stored(:local, "chime-tower-journal") else "").visits
+  kept = json.decode<Journal>(read_save(tab) else "").visits
   expect kept.size == visits.size + 1 and kept.starts_with(visits)
   expect tab.stored_keys(:local).any(key => tab.stored(:local, key) == text)
 }
@@ -138,8 +139,7 @@ test "two tabs on one tower share its candles, and a tab on another keeps its ow
 
 // A tab that's frozen isn't told of what another one saves.
 fn miss_what_was_saved(frozen: BrowserTab, other: BrowserTab) {
-  key = "chime-tower-journal"
-  frozen.store(:local, key, other.stored(:local, key), is_heard: false)
+  frozen.store(:local, save_key, read_save(other), is_heard: false)
 }
 
 test "a save keeps other towers' games, even those that this tab hasn't heard of" {
@@ -194,7 +194,7 @@ test "any move on a bench that's out of date only brings it up to date" {
     "First strike of wheel 2, one less", "Latch wheel 1", "Crank +1", "Next strike",
   ]
   tab.click(moves[each(0..9)])
-  expect tab.stored(:local, "chime-tower-journal") == other.stored(:local, "chime-tower-journal")
+  expect read_save(tab) == read_save(other)
   expect text_of(tab, ".axles .lap") == "11 | 12 | 13"
   tab.click("Remove wheel 2")
   expect text_of(tab, ".axles .lap") == "11 | 13"

@@ -1,7 +1,7 @@
 import random
 import test_tabs { open_blank_tab, open_tab, wait }
 import unicode
-import ../helpers { SilentSpeaker, open_chapel, open_with, text_of }
+import ../helpers { SilentSpeaker, open_chapel, open_with, read_save, text_of, write_save }
 import ../sound/speaker { Speaker }
 
 with test_tabs, Speaker = SilentSpeaker {}
@@ -98,7 +98,7 @@ test "whatever is entered in either field, it says what it takes just if that's 
   (field, starts) = each(("Midnight is beat", 0), ("From beat", 0), ("From beat", 4))
   var rng = random.new(starts + field.size)
   tab = open_with("chapel-1", [1, 13, 25, 37][..starts], [])
-  saved = tab.stored(:local, "chime-tower-journal")
+  saved = read_save(tab)
   drawn = List.filled_by(24, _ => rng.sample(scraps, rng.between(2, 3)).join(""))
   for text in scraps + drawn {
     is_beat = TypedBeat.read(unicode.trim(text)) is not none
@@ -106,10 +106,10 @@ test "whatever is entered in either field, it says what it takes just if that's 
     tab.press("enter")
     expect tab.is_visible(what_a_field_takes) == not is_beat
     if is_beat {
-      tab.store(:local, "chime-tower-journal", saved)
+      write_save(tab, saved)
       tab.reload()
     } else {
-      expect tab.stored(:local, "chime-tower-journal") == saved
+      expect read_save(tab) == saved
     }
   }
 }

@@ -1,8 +1,8 @@
 import random
 import test_tabs { BoundingBox, BrowserTab, css, open_blank_tab, role }
 import ../helpers {
-  SilentSpeaker, build, call_midnight, listen, open_chapel, open_puzzle, open_with, sounded,
-  text_of,
+  SilentSpeaker, build, call_midnight, give_up, last_notes, listen, open_chapel, open_puzzle,
+  open_with, sounded, text_of,
 }
 import ../rules/by_hand { count_by_hand }
 import ../rules/level { Level }
@@ -141,8 +141,7 @@ test "the crank stops advising a listen once the candles are gone" {
 
 test "the crank stops advising a listen once the game is over" {
   tab = down_to_the_last_candle()
-  tab.click("Give up")
-  tab.click("Show the wheels")
+  give_up(tab)
   expect text_of(tab, ".crank-hint") == rest_are_silent
 }
 
@@ -189,11 +188,6 @@ test "whatever the moves, the crank advises a listen just while one is allowed a
 
 fn expect_line(tab: BrowserTab, beat: Int, line: Str) {
   expect text_of(tab, ".position, .reading") == "Bench at beat {beat.with_commas()} | {line}"
-}
-
-fn last_notes() -> List<Note> {
-  call = Speaker.play.calls.last() else panic("nothing was played")
-  call.args.notes
 }
 
 // What last sounded, apart from the clock's tick, all of which has to start at once.
@@ -300,7 +294,7 @@ test "the tower answers on a beat once it's heard or wrongly called, or the game
     0 => listen(tab, 143)
     1 => call_midnight(tab, 154)
     2 => call_midnight(tab, 158_766)
-    else => for button in ["Give up", "Show the wheels"] { tab.click(button) }
+    else => give_up(tab)
   }
 
   expect_line(tab, 154, "Tower: 1 strike. Bench: 1 strike.")

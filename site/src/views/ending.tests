@@ -1,8 +1,8 @@
 import random
 import test_tabs { css, open_tab, wait }
 import ../helpers {
-  SilentSpeaker, call_midnight, give_up, listen, open_chapel, open_lighthouse, open_with, sounded,
-  text_of,
+  SilentSpeaker, call_midnight, give_up, last_notes, listen, open_chapel, open_lighthouse,
+  open_with, sounded, text_of,
 }
 import ../rules/by_hand { count_by_hand, sounds_in }
 import ../rules/puzzle { Puzzle }
@@ -72,8 +72,7 @@ test "a win rings a peal, and a loss tolls once" {
   tab = open_chapel()
   for beat in [100, 101, last_call] { call_midnight(tab, beat) }
   if last_call != 173 { wait(1200ms) }
-  played = Speaker.play.calls.last() else panic("nothing was played")
-  expect played.args.notes.count(note => note.instrument == :great_bell) == bells
+  expect last_notes().count(note => note.instrument == :great_bell) == bells
 }
 
 // The ending's chimes in Chapel No. 1, which are beats 162 to 173.

@@ -2,7 +2,7 @@ import random
 import test_tabs { BrowserTab, css, wait }
 import ../helpers {
   SilentSpeaker, build, call_midnight, cell, give_up, latch_all, listen, open_chapel,
-  open_lighthouse, open_puzzle, open_with, rang_on, sounded, text_of,
+  open_lighthouse, open_puzzle, open_with, rang_on, read_save, sounded, text_of,
 }
 import ../rules/by_hand { count_by_hand, sounds_in }
 import ../rules/level { Level }
@@ -245,7 +245,7 @@ fn expect_playing(tab: BrowserTab, piece: Str, start: Int, tower: [Wheel], bench
 // Tries each button of the twelve beats from each of `starts`, and then the keys, which should play
 // the last of them, or nothing if there are none.
 fn expect_replays(tab: BrowserTab, starts: [Int], tower: [Wheel], bench: [Wheel]) {
-  saved = tab.stored(:local, "chime-tower-journal")
+  saved = read_save(tab)
   expect tab.count(css("article")) == starts.size
   for start in starts {
     for piece in ["Tower", "Bench", "Both"] {
@@ -263,7 +263,7 @@ fn expect_replays(tab: BrowserTab, starts: [Int], tower: [Wheel], bench: [Wheel]
   }
 
   wait(7s)
-  expect tab.stored(:local, "chime-tower-journal") == saved
+  expect read_save(tab) == saved
 }
 
 type Step = choose | listen_to_the_log | burn_a_candle | reload | come_back | end
