@@ -1,10 +1,10 @@
 // Deals the towers. A puzzle's level and number decide its wheels, so everyone gets the same ones.
 import json { Json }
 import random
+import ./hindsight { Hindsight, shortlist, where_to_listen }
 import ./level { Level }
 import ./stretch { Stretch, stretch_size }
-import ./suspects { count_suspects, find_suspects }
-import ./telling { stretches_after, telling_stretches }
+import ./suspects { count_suspects }
 import ./tower { Clue, Tower }
 import ./wheel { Wheel }
 
@@ -108,14 +108,16 @@ fn straight_on(level: Level, tower: Tower) -> List<Clue> {
   opening.flat_map(stretch => tower.hear(stretch))
 }
 
-pub const most_sets_in_a_log = 30
-
 // The log leaves a handful of sets. Listening straight on doesn't single out the true one, and two
 // well-chosen stretches would, whichever it was.
 fn rewards_aiming(level: Level, tower: Tower) -> Bool {
-  suspects = find_suspects(level, tower.hear_up_to(level.log_size), most_sets_in_a_log + 1)
+  // So its ending has stretches to name.
+  claim if result and level.is_slow() {
+    Hindsight.of(level, tower.hear_up_to(level.log_size)) is not none
+  }
+
+  suspects = shortlist(level, tower.hear_up_to(level.log_size)) else return false
   heard = straight_on(level, tower)
-  6 <= suspects.size <= most_sets_in_a_log
-    and suspects.count(suspect => straight_on(level, suspect) == heard) > 1
-    and telling_stretches(suspects, stretches_after(level.log_size)) is not none
+  suspects.count(suspect => straight_on(level, suspect) == heard) > 1
+    and where_to_listen(level, suspects) is not none
 }

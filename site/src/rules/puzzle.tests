@@ -5,6 +5,8 @@ import ../helpers { SilentSpeaker, give_up }
 import ../sound/speaker { Speaker }
 import ./by_hand { sounds_in }
 import ./solver { solutions }
+import ./suspects { find_suspects }
+import ./telling { stretches_after, telling_stretches }
 
 test "a puzzle's code reads back" (puzzle: Puzzle) {
   expect Puzzle.from_code(puzzle.code()) == puzzle

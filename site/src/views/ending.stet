@@ -1,11 +1,9 @@
 // What's shown once a game is over: midnight, the stars, and the wheels that were hidden.
 import icons { Icon }
 import ../rules/game { Star }
+import ../rules/hindsight { Hindsight }
 import ../rules/level { Level }
-import ../rules/puzzle { most_sets_in_a_log }
-import ../rules/suspects { find_suspects }
-import ../rules/telling { stretches_after, telling_stretches }
-import ../rules/tower { Clue, Tower }
+import ../rules/tower { Tower }
 import ../state/playback
 import ../state/session
 import ./answer { Miss }
@@ -15,6 +13,7 @@ import ./notebook { span_of }
 pub view Ending(tower: Tower) {
   live midnight = tower.midnight.with_commas()
   live misses = session.game.wrong_calls()
+  live hindsight = Hindsight.of(session.game.level, session.game.log())
 
   <section
     class="panel ending"
@@ -54,18 +53,14 @@ pub view Ending(tower: Tower) {
         </li>
       }
     </ul>
-    if session.game.level.is_slow() {
-      <p class="hindsight hint">{hindsight(session.game.level, session.game.log())}</p>
-    }
+    if @hindsight is some(hindsight) { <p class="hindsight hint">{describe(hindsight)}</p> }
   </section>
 }
 
-fn hindsight(level: Level, log: [Clue]) -> Text {
-  suspects = find_suspects(level, log, most_sets_in_a_log)
-  stretches = telling_stretches(suspects, stretches_after(level.log_size))
-    else panic("no slow tower is dealt without them")
-  spans = stretches.map(span_of).join(" and ")
-  "Listening to beats {spans} would have told apart all {suspects.size} sets of wheels that fit the log."
+fn describe(hindsight: Hindsight) -> Text {
+  spans = hindsight.stretches.map(span_of).join(" and ")
+  sets = hindsight.suspects.size
+  "Listening to beats {spans} would have told apart all {sets} sets of wheels that fit the log."
 }
 
 view Onward() {
