@@ -75,12 +75,17 @@ pub fn marks(tab: BrowserTab, start: Int, selector: Str = ".unexplained") -> Lis
 }
 
 // This is spelled apart from state/session.stet, so that changing the key there fails the tests.
-pub const save_key = "chime-tower-journal"
+const save_key = "chime-tower-journal"
 
 pub fn read_save(tab: BrowserTab) -> Text? { tab.stored(:local, save_key) }
 
 // The page hears of this as it would of another tab's move.
 pub fn write_save(tab: BrowserTab, text: Str?) { tab.store(:local, save_key, text) }
+
+// A tab that's frozen isn't told of what another one saves.
+pub fn miss_what_was_saved(frozen: BrowserTab, other: BrowserTab) {
+  frozen.store(:local, save_key, read_save(other), is_heard: false)
+}
 
 pub data SilentSpeaker {}
 

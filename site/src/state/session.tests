@@ -2,8 +2,8 @@ import json
 import random
 import test_tabs { BrowserTab, css, open_blank_tab, open_tab }
 import ../helpers {
-  SilentSpeaker, build, call_midnight, cell, listen, open_chapel, open_with, read_save, save_key,
-  text_of, write_save,
+  SilentSpeaker, build, call_midnight, cell, listen, miss_what_was_saved, open_chapel, open_with,
+  read_save, text_of, write_save,
 }
 import ../rules/level { Level }
 import ../rules/stretch { Stretch }
@@ -137,11 +137,6 @@ test "two tabs on one tower share its candles, and a tab on another keeps its ow
   expect text_of(gatehouse, "h2, .candles") == "Gatehouse No. 1 | 3 candles left"
 }
 
-// A tab that's frozen isn't told of what another one saves.
-fn miss_what_was_saved(frozen: BrowserTab, other: BrowserTab) {
-  frozen.store(:local, save_key, read_save(other), is_heard: false)
-}
-
 test "a save keeps other towers' games, even those that this tab hasn't heard of" {
   tab = open_chapel()
   other = open_tab("/?tower=chapel-2", browser: "other")
@@ -198,18 +193,6 @@ test "any move on a bench that's out of date only brings it up to date" {
   expect text_of(tab, ".axles .lap") == "11 | 12 | 13"
   tab.click("Remove wheel 2")
   expect text_of(tab, ".axles .lap") == "11 | 13"
-}
-
-test "a move that's dropped doesn't change the beat that was chosen for a wheel" {
-  tab = open_with("chapel-1", [], [(11, 11)])
-  tab.type("Lap of wheel 1", "10")
-  other = open_tab("/?tower=chapel-1", browser: "other")
-  build(other, 1, 10, 1)
-  other.click("Crank +1")
-  miss_what_was_saved(tab, other)
-  tab.click(each("First strike of wheel 1, one more", "Lap of wheel 1, one less"))
-  tab.click("Lap of wheel 1, one more")
-  expect tab.value("Lap of wheel 1") == "11" and tab.value("First strike of wheel 1") == "11"
 }
 
 test "the bench can be used when nothing more can be saved" {

@@ -4,6 +4,7 @@ import ../rules/bench { Rival }
 import ../rules/wheel { Wheel, have_different_laps }
 import ../state/playback
 import ../state/session
+import ../state/wheel_setter { wheel_setter }
 import ./crank { Crank }
 import ./gear { Gear }
 
@@ -51,25 +52,7 @@ view EmptyAxle(axle: Size) {
 view RivalRow(axle: Size, rival: Rival) {
   live level = session.game.level
   live name = "wheel {axle + 1}"
-
-  // The beat that the player chose as the first strike. A lap that's too short for it shows an
-  // earlier one, so it can't be read from the wheel.
-  var chosen_beat = rival.wheel.first
-
-  // If the wheel has left that beat, another tab has chosen for it.
-  task follow_other_tabs {
-    restart on rival.wheel
-
-    if not rival.wheel.strikes(@chosen_beat) { @chosen_beat = rival.wheel.first }
-  }
-
-  fn choose_first_strike(beat: Int) {
-    wheel = Wheel.through(beat, rival.wheel.lap)
-    session.mount(axle, wheel)
-
-    // A move on a bench that's out of date is dropped, and so chooses nothing.
-    if session.bench.wheel_on(axle) == wheel { @chosen_beat = beat }
-  }
+  live setter = wheel_setter(axle, rival.wheel)
 
   <Gear class="picture" wheel={rival.wheel} beat={playback.bench_beat}/>
   <Stepper
@@ -79,7 +62,7 @@ view RivalRow(axle: Size, rival: Rival) {
     number={rival.wheel.lap}
     low={@level.shortest_lap}
     high={@level.longest_lap}
-    on.choose={session.mount(axle, Wheel.through(@chosen_beat, value))}
+    on.choose={@setter.set_lap(value)}
   />
   <Stepper
     id="first-{axle}"
@@ -88,7 +71,7 @@ view RivalRow(axle: Size, rival: Rival) {
     number={rival.wheel.first}
     low={1}
     high={rival.wheel.lap}
-    on.choose={choose_first_strike(value)}
+    on.choose={@setter.set_first_strike(value)}
   />
   <button
     class="icon small latch"
