@@ -4,7 +4,7 @@ import ./bench { Bench }
 import ./game { Game }
 import ./marks { sounds_the_same, tally }
 import ./stretch { Beat }
-import ./tower { Clue, Flaw, Tower, first_meet_on, flaw_in, keeps_the_rules }
+import ./tower { Clue, Flaw, Tower, can_meet, first_meet_on, flaw_in, keeps_the_rules }
 import ./wheel { all_strike }
 
 // A bench that matches the clues is `incomplete` while it has an empty axle. It's only held to a
@@ -29,6 +29,16 @@ pub fn appraise(bench: Bench, clues: [Clue]) -> Appraisal {
   if flaw_in(bench.wheels()) is some(flaw) { return :flawed(flaw) }
   rival = Tower.of(bench.wheels()) else panic("these wheels have no flaw")
   if rival.would_have_been_won(clues) { :miscalled(rival.midnight) } else { :plausible }
+}
+
+// The notebook helps to match the bells, so it holds only a full, matching bench to a tower's rules.
+// The crank looks for a beat on which all the wheels strike, and would turn for ever if there were
+// none. So it puts that first, even on a bench that's short, mismatched or repeats a lap.
+pub fn appraise_for_cranking(bench: Bench, clues: [Clue]) -> Appraisal {
+  // The crank and the notebook never disagree on whether to encourage a bench.
+  claim (result == :plausible) == (appraise(bench, clues) == :plausible)
+
+  if can_meet(bench.wheels()) { appraise(bench, clues) } else { :flawed(:never_meet) }
 }
 
 // A full bench is encouraged just if the game would have gone the same way in a tower of its

@@ -37,6 +37,14 @@ pub spec fn first_meet_on(wheels: [Wheel], beat: Size) -> Bool {
     and every earlier in 1..beat { not all_strike(wheels, earlier) }
 }
 
+pub fn can_meet(wheels: [Wheel]) -> Bool {
+  claim result == ever_meet(wheels)
+
+  joint = unison(wheels) else return false
+  prove all_strike(wheels, joint.first)
+  true
+}
+
 // Why some wheels can't be a tower's.
 pub type Flaw = same_lap | never_meet | too_early(beat: Size)
 

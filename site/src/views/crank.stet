@@ -1,10 +1,9 @@
 // The crank, which turns the rival wheels to find where they strike together.
 import icons { Icon }
-import ../rules/appraisal { appraise, prediction }
+import ../rules/appraisal { appraise_for_cranking, prediction }
 import ../rules/bench { Bench }
 import ../rules/reading { Reading }
 import ../rules/tower { Clue, Flaw }
-import ../rules/wheel { unison }
 import ../state/moves
 import ../state/progress
 import ../state/session
@@ -63,11 +62,8 @@ fn in_words(strikes: Int) -> Text {
   if strikes == 0 { "silent" } else { strikes.with_noun("strike", "strikes") }
 }
 
-// This warns of a wrong bench first, since cranking one leads to a wasted call.
 fn advice(bench: Bench, clues: [Clue]) -> Text {
-  if unison(bench.wheels()) is none { return warning(:never_meet) }
-
-  match appraise(bench, clues) {
+  match appraise_for_cranking(bench, clues) {
     :mismatched =>
       "These wheels don't match what you've heard yet. Once they do, crank them to find midnight."
     :incomplete => "The tower has more wheels than this. {finding_the_rest()}"

@@ -89,10 +89,8 @@ test "with no strike to go to, Next strike is disabled, and its key does nothing
 
 // The advice under the crank.
 
-test "wheels that can never meet are pointed out" {
-  tab = open_chapel()
-  build(tab, 1, 4, 1)
-  build(tab, 2, 6, 2)
+test "the crank says that wheels never meet before it says that they're too few or don't match" {
+  tab = open_with("chapel-1", [1][..each(0, 1)], [(4, 1), (6, 2)])
   expect text_of(tab, ".crank-hint").contains("never all strike together")
 }
 
