@@ -75,6 +75,11 @@ pub fn is_playing(piece: Piece, stretch: Stretch) -> Bool {
   @playhead is some(now) and now.piece == piece and now.stretch == stretch
 }
 
+// Whether this piece is on one of its first two beats.
+pub fn has_just_begun(piece: Piece) -> Bool {
+  @playhead is some(now) and now.piece == piece and now.beat < now.stretch.start + 2
+}
+
 pub fn toggle_mute() {
   @muted.set(not @is_muted)
   Speaker.play([])

@@ -59,12 +59,12 @@
 .jump :global(input) { width: min(8.5rem, 28vw); }
 
 /* The browser would redden the field that the page has just emptied. Only a refusal should. */
-.slow :global(input:user-invalid:not([aria-invalid="true"])) {
+.emptied :global(input:user-invalid:not([aria-invalid="true"])) {
   --ring: inherit;
   border-color: var(--input);
 }
 
-.slow :global(input:user-invalid:not([aria-invalid="true"]):focus-visible) { border-color: var(--ring); }
+.emptied :global(input:user-invalid:not([aria-invalid="true"]):focus-visible) { border-color: var(--ring); }
 
 /* There's always room for two lines, so that typing doesn't move the log. */
 .aim {

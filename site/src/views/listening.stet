@@ -15,7 +15,9 @@ pub view Listening() {
       <h3 id="listening-title">"Listen to the tower"</h3>
       <Candles/>
     </header>
-    if not session.game.is_over() { <JumpForm/> }
+    if not session.game.is_over() {
+      if session.game.level.is_slow() { <AimedJump/> } else { <SuggestedJump/> }
+    }
     <Notebook/>
     if progress.suspects is some(count) { <Suspects count={count}/> }
   </section>
@@ -33,31 +35,49 @@ view Candles() {
   </div>
 }
 
-view JumpForm() {
-  var start = suggestion(session.game.first_unheard_beat())
-  live stretch = @start.map(typed => Stretch { start: typed.beat })
+// The field suggests the first beat that hasn't been heard, and then the one after each new
+// stretch.
+view SuggestedJump() {
+  var start: TypedBeat? = TypedBeat { beat: session.game.first_unheard_beat() }
+
+  fn move_past(heard: Stretch) {
+    @start = Beat.of(heard.last() + 1).map(beat => TypedBeat { beat })
+  }
+
+  <JumpForm start={edit @start} on.burn={move_past(value)}/>
+}
+
+// In a slow tower, choosing where to listen is the puzzle, so the page suggests nowhere.
+view AimedJump() {
+  var start: TypedBeat? = none
+
+  <JumpForm start={edit @start} is_emptied={true} on.burn={@start = none}/>
+  <Aim stretch={stretch_from(@start)}/>
+}
+
+// `on.burn` hears of each stretch that costs a candle. `is_emptied` says that it empties the field.
+view JumpForm(edit start: TypedBeat?, is_emptied: Bool = false, on.burn: Stretch) {
+  live stretch = stretch_from(@start)
   live is_free = @stretch is some(stretch) and session.game.is_free(stretch)
   live is_affordable = @is_free or session.game.can_hear_more()
 
-  // The field moves on at once, so without this a double click would burn two candles.
-  live is_too_soon = playback.playhead is some(now)
-    and now.piece == :first_hearing
-    and now.beat < now.stretch.start + 2
+  // The field changes at once, so the second half of a double click would burn another candle, or
+  // be refused for the field that the first half emptied. Enter clicks the button too.
+  live is_double_click =
+    playback.has_just_begun(:first_hearing) and (@start is not none or is_emptied)
 
   fn listen() {
     chosen = @stretch else return
-    if @is_too_soon { return }
-    if moves.listen(chosen) == :fresh { @start = suggestion(Beat.of(chosen.last() + 1)) }
+    if moves.listen(chosen) == :fresh { on.burn(chosen) }
   }
 
-  <form class="jump" class.slow={session.game.level.is_slow()} on.submit={listen()}>
+  <form class="jump" class.emptied={is_emptied} on.submit={listen()}>
     <BeatField id="start" label="From beat" entry={edit @start}/>
     // An entry that's no beat can always be sent, so that the field can say what it takes.
-    // But a double click mustn't be refused for the field that its first half has just emptied.
     <button
       class="primary"
       disabled={@start is not none and not @is_affordable}
-      on.click={if @is_too_soon and session.game.level.is_slow() { event.prevent_default() }}
+      on.click={if @is_double_click { event.prevent_default() }}
     >
       <Icon name={icons.ear}/>"Listen"
     </button>
@@ -71,13 +91,9 @@ view JumpForm() {
       }
     </span>
   </form>
-  if session.game.level.is_slow() { <Aim stretch={@stretch}/> }
 }
 
-// In a slow tower, choosing where to listen is the puzzle, so the page suggests nowhere.
-fn suggestion(next: Beat?) -> TypedBeat? {
-  if session.game.level.is_slow() { none } else { TypedBeat { beat: try next } }
-}
+fn stretch_from(start: TypedBeat?) -> Stretch? { start.map(typed => Stretch { start: typed.beat }) }
 
 view Aim(stretch: Stretch?) {
   <div class="aim hint">
