@@ -7,6 +7,7 @@ import ./rules/puzzle { Puzzle }
 import ./sound/speaker { BrowserSpeaker, Speaker }
 import ./state/calipers
 import ./state/commands
+import ./state/log_cue
 import ./state/playback
 import ./state/session
 import ./views/answer { Answer }
@@ -24,7 +25,7 @@ task leave_tower {
   restart on session.puzzle
 
   playback.stop()
-  playback.cue_log(1)
+  log_cue.choose(1)
   calipers.put_down()
 }
 

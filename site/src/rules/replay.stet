@@ -10,6 +10,14 @@ claim last_log_start == 109
 
 pub type LogStart = Int where 1 <= it <= last_log_start
 
+// Where a stretch starts in the log, if the tower has one and the whole stretch is in it.
+pub fn log_start_of(level: Level, stretch: Stretch) -> LogStart? {
+  claim (result is not none) == (stretch.last() <= level.log_size)
+  claim if result is some(start) { start == stretch.start }
+
+  if level.is_slow() { LogStart.of(stretch.start) } else { none }
+}
+
 // Wherever it starts, and even after the end, a replay of the log is free and plays what's noted
 // there.
 pub proof fn the_log_replays_as_noted(game: Game, start: LogStart) {

@@ -4,6 +4,7 @@ import widgets/shortcuts { Command }
 import widgets/toasts
 import ../rules/replay { stretch_for_the_keys }
 import ./calipers
+import ./log_cue
 import ./moves
 import ./playback { Piece }
 import ./session
@@ -32,7 +33,7 @@ pub fn press(event: KeyEvent) {
 pub fn run(chosen: Action) {
   match chosen {
     :replay(piece) =>
-      playback.play(piece, stretch_for_the_keys(session.game, playback.log_start) else return)
+      playback.play(piece, stretch_for_the_keys(session.game, log_cue.start) else return)
     :crank => moves.crank(bench => bench.turn_forward())
     :crank_back => moves.crank(bench => bench.turn_back())
     :next_strike => moves.crank_to_next_strike()

@@ -1,17 +1,15 @@
 // The moves that both change the game and make a sound.
 import ../rules/bench { Bench }
 import ../rules/game { Hearing, Verdict }
-import ../rules/replay { LogStart }
 import ../rules/stretch { Beat, Stretch }
 import ../sound/score
+import ./log_cue
 import ./playback
 import ./session
 
 pub fn listen(stretch: Stretch) -> Hearing {
   hearing = session.change_game(game => game.listen(stretch))
-
-  // Listening within the log also chooses what its own buttons play.
-  if LogStart.of(stretch.start) is some(start) { playback.cue_log(start) }
+  log_cue.follow(stretch)
   match hearing {
     :fresh => playback.play(:first_hearing, stretch)
     :replay => playback.play(:tower, stretch)

@@ -1,6 +1,5 @@
 // What's sounding now, so that the pictures can keep time with it.
 import storage
-import ../rules/replay { LogStart }
 import ../rules/stretch { Stretch, stretch_size }
 import ../rules/tower { Tower }
 import ../sound/score { beat_time }
@@ -28,11 +27,6 @@ pub live tower_beat: Size? = match @playhead {
 
 // Where the tower's own wheels stand, once they can be seen.
 pub fn revealed_beat(tower: Tower) -> Size { @tower_beat else tower.midnight }
-
-// The keeper's log is replayed twelve beats at a time, from here.
-pub var log_start: LogStart = 1
-
-pub fn cue_log(start: LogStart) { @log_start = start }
 
 live muted = storage.slot("chime-tower-muted", false)
 pub live is_muted = @muted.value

@@ -7,6 +7,7 @@ import ../rules/stretch { Stretch }
 import ../rules/tower { Flaw, quiet_beats }
 import ../state/calipers
 import ../state/commands
+import ../state/log_cue
 import ../state/playback { Piece }
 import ../state/progress
 import ../state/session
@@ -81,7 +82,7 @@ view KeepersLog() {
       <Agreement tally={tally(session.bench, @log)}/>
       <div class="replay">
         <LogStartField/>
-        <Players stretch={Stretch { start: playback.log_start }}/>
+        <Players stretch={Stretch { start: log_cue.start }}/>
       </div>
     </header>
     <Beats row="log" clues={@shown}/>
@@ -97,8 +98,8 @@ view LogStartField() {
     "Replay from beat"
     // A list of numbers has no use for letters, so T and B can follow straight on from a choice.
     <select
-      value={playback.log_start}
-      on.change={playback.cue_log(value)}
+      value={log_cue.start}
+      on.change={log_cue.choose(value)}
       on.keydown={commands.press(KeyEvent { ..event, in_text_field: false })}
     >
       for start in 1..=last_log_start { <option value={start}>"{start}"</option> }
