@@ -17,6 +17,19 @@ pub Level is Json
 
 claim every level: Level { level.par < level.candles }
 
+// Every log is the same size, and a wheel's lap tells whether it's a slow tower's. The claim holds
+// the table to these.
+pub const slow_log_size = 120
+pub const shortest_slow_lap = 40
+
+claim every level: Level {
+  if level.is_slow() {
+    level.log_size == slow_log_size and level.shortest_lap == shortest_slow_lap
+  } else {
+    level.longest_lap < shortest_slow_lap
+  }
+}
+
 pub fn Level.is_slow(self) -> Bool { @log_size > 0 }
 
 pub fn Level.allows_lap(self, lap: Int) -> Bool { @shortest_lap <= lap <= @longest_lap }

@@ -1,10 +1,10 @@
 // Which beats are replayed from the keeper's log, and by the keys.
 import ./game { Game }
-import ./level { Level }
+import ./level { Level, slow_log_size }
 import ./stretch { Stretch, stretch_size }
 
 // The twelve beats from here are the log's last.
-pub const last_log_start = Level.lighthouse.log_size - stretch_size + 1
+pub const last_log_start = slow_log_size - stretch_size + 1
 
 claim last_log_start == 109
 

@@ -1,6 +1,7 @@
 // A picture of a wheel, with a tooth for each beat of its lap, or for every three if it's slow. It
 // strikes when its peg is at the top.
 import math { tau }
+import ../rules/level { shortest_slow_lap }
 import ../rules/wheel { Wheel }
 
 pub view Gear(wheel: Wheel, beat: Size, ...svg) {
@@ -35,9 +36,9 @@ view Rotor(lap: Int, phase: Int) {
   </g>
 }
 
-// Forty teeth or more would blur into a disc.
+// With a tooth for each beat, a slow wheel would blur into a disc.
 fn teeth_for(lap: Int) -> Int {
-  if lap < 40 { lap } else { lap / 3 }
+  if lap < shortest_slow_lap { lap } else { lap / 3 }
 }
 
 // Each corner of a tooth is a fraction of the way to the next tooth, and a distance from the hub.

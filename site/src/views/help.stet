@@ -1,7 +1,7 @@
 import widgets/dialog
 import widgets/shortcuts
 import ../rules/game { calls_allowed }
-import ../rules/level { Level }
+import ../rules/level { slow_log_size }
 import ../rules/replay { last_log_start }
 import ../rules/tower { quiet_beats }
 import ../state/commands
@@ -46,7 +46,7 @@ pub view Help() {
     <ul>
       <li>
         <b>"Read the log. "</b>
-        "The keeper has noted beats 1 to {Level.lighthouse.log_size}. They count as heard, but burn no candle. "
+        "The keeper has noted beats 1 to {slow_log_size}. They count as heard, but burn no candle. "
         "The log shows those on which the tower or your bench strikes, and the rest are silent. "
         "Several sets of wheels fit it, so pick its beats in pairs to build a guess."
       </li>
