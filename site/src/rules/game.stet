@@ -148,20 +148,20 @@ pub fn Game.listen(edit self, stretch: Stretch) -> Hearing {
   :fresh
 }
 
-// A call is `ruled_out`, and isn't counted, if there's a reason to spare it.
-pub type Verdict = midnight | wrong | ruled_out | too_late
+// A call is `spared`, and isn't counted, if there's a reason to spare it.
+pub type Verdict = midnight | wrong | spared | too_late
 
 pub fn Game.call(edit self, beat: Beat) -> Verdict {
   spec is_first_full_strike = all_strike(old @tower.wheels, beat)
     and every earlier in 1..beat { not all_strike(old @tower.wheels, earlier) }
   claim (result == :midnight) == (is_first_full_strike and not old @is_over())
   claim @is_won() == (old @is_won() or result == :midnight)
-  claim if result is :ruled_out | :too_late { identical(self, old self) }
+  claim if result is :spared | :too_late { identical(self, old self) }
   claim identical(self, Game { ..old self, calls: @calls })
 
   // Just these calls are spared. Any other that's made in time costs exactly one.
   claim (result == :too_late) == old @is_over()
-  claim (result == :ruled_out) == old (not @is_over() and not @leaves_open(beat))
+  claim (result == :spared) == old (not @is_over() and not @leaves_open(beat))
   claim if result is :midnight | :wrong {
     @calls == old @calls + [beat] and @calls_left() == old @calls_left() - 1
   }
@@ -174,7 +174,7 @@ pub fn Game.call(edit self, beat: Beat) -> Verdict {
   claim if result == :wrong { @is_over() == (old @calls_left() == 1) }
 
   if @is_over() { return :too_late }
-  if @reason_to_spare(beat) is not none { return :ruled_out }
+  if @reason_to_spare(beat) is not none { return :spared }
   @calls.push(beat)
   if beat == @tower.midnight { :midnight } else { :wrong }
 }
@@ -189,10 +189,10 @@ spec fn Game.leaves_open(self, beat: Beat) -> Bool {
   }
 }
 
-pub type Reason = too_early | heard_to_miss | after_full_strike(beat: Size)
+pub type ReasonToSpare = too_early | heard_to_miss | after_full_strike(beat: Size)
 
 // The first of the reasons that shows this beat not to be midnight.
-pub fn Game.reason_to_spare(self, beat: Beat) -> Reason? {
+pub fn Game.reason_to_spare(self, beat: Beat) -> ReasonToSpare? {
   spec has_missed = @calls.has(beat)
     or (@has_heard(beat) and any wheel in @tower.wheels { not wheel.strikes(beat) })
   claim if not @is_over() { (result is none) == @leaves_open(beat) }

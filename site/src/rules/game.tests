@@ -27,10 +27,10 @@ test "a later full strike isn't midnight" {
   expect game.clues() == [Clue { beat: 205, strength: 3, is_miss: true }]
 }
 
-test "a call that's known to be wrong isn't counted" {
+test "a call that's known to be wrong is spared" {
   var game = chapel(heard: [94])
   expect game.call(61) == :wrong
-  expect game.call(each(60, 61, 99)) == :ruled_out and game.calls_left() == 2
+  expect game.call(each(60, 61, 99)) == :spared and game.calls_left() == 2
   expect game.call(100) == :midnight
 }
 

@@ -93,7 +93,7 @@ pub fn a_miss_tells_only_its_beat(edit a: Game, edit b: Game, beat: Beat) -> Pro
 
   (in_a, in_b) = (a.call(beat), b.call(beat))
   if in_a == :midnight or in_b == :midnight {
-    return proof_only(if old are_alike(a, b) { in_a != :ruled_out and in_b != :ruled_out })
+    return proof_only(if old are_alike(a, b) { in_a != :spared and in_b != :spared })
   }
 
   sounds_the_same = a.known_strength(beat) == b.known_strength(beat)

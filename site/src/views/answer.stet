@@ -2,7 +2,7 @@
 import icons { Icon }
 import widgets/dialog
 import ../rules/appraisal
-import ../rules/game { Reason }
+import ../rules/game { ReasonToSpare }
 import ../rules/stretch { Beat }
 import ../rules/tower { Clue, quiet_beats }
 import ../rules/typed_beat { TypedBeat }
@@ -29,7 +29,7 @@ pub view Miss(clue: Clue, ...p) {
 view CallForm() {
   var entry: TypedBeat? = none
   var offered: Beat? = none
-  var ruled_out: Beat? = none
+  var spared_call: Beat? = none
   live prediction = appraisal.prediction(session.bench, session.game.clues())
 
   // An offer leaves the form when the bench no longer makes it. What the player typed stays.
@@ -45,7 +45,7 @@ view CallForm() {
 
   fn call() {
     chosen = @entry?.beat else return
-    if moves.call(chosen) == :ruled_out { @ruled_out = chosen }
+    if moves.call(chosen) == :spared { @spared_call = chosen }
   }
 
   <form on.submit={call()}>
@@ -54,16 +54,16 @@ view CallForm() {
       <Icon name={icons.bell_ring}/>"Call midnight"
     </button>
   </form>
-  if @ruled_out is some(known)
-      and @entry?.beat == known
-      and session.game.reason_to_spare(known) is some(reason) {
+  if @spared_call is some(beat)
+      and @entry?.beat == beat
+      and session.game.reason_to_spare(beat) is some(reason) {
     <p class="spared hint" role="status">
-      "{explain_sparing(known, reason)} That call wasn't counted."
+      "{explain_sparing(beat, reason)} That call wasn't counted."
     </p>
   }
 }
 
-fn explain_sparing(beat: Beat, reason: Reason) -> Text {
+fn explain_sparing(beat: Beat, reason: ReasonToSpare) -> Text {
   match reason {
     :too_early => "Midnight always comes after beat {quiet_beats}."
     :heard_to_miss => "You've already heard that beat {beat.with_commas()} isn't midnight."
