@@ -10,7 +10,7 @@ import ./state/commands
 import ./state/log_cue
 import ./state/playback
 import ./state/session
-import ./views/answer { Answer }
+import ./views/calls { Calls }
 import ./views/ending { Ending }
 import ./views/heading { Heading, Levels }
 import ./views/help { Help }
@@ -64,7 +64,7 @@ view Desk() {
   <div class="desk">
     <Listening/>
     <div class="side"><Workbench/></div>
-    if not session.game.is_over() { <Answer/> }
+    if not session.game.is_over() { <Calls/> }
   </div>
 }
 

@@ -65,7 +65,7 @@ test "no words stick out above or below their panel" {
   for width in [320, 340, 390, 870] {
     tab.resize(width, 800)
     expect not tab.overflows_horizontally(css("html"))
-    for title in ["listening", "bench", "answer"] {
+    for title in ["listening", "bench", "calls"] {
       selector = "[aria-labelledby={title}-title]"
       panel = tab.bounding_box(css(selector))
       for words in tab.bounding_boxes(css("{selector} :is(h3, h4, p, label, button)")) {
@@ -169,7 +169,7 @@ test "the crank's reading fits a phone, and its buttons stay put as it changes" 
       expect not tab.overflows_horizontally(css("html, .panel, .crank, .reading"))
     }
 
-    // No line is longer than this one.
+    // No reading is longer than this one.
     expect text_of(tab, ".position, .reading")
       == "Bench at beat 14 | Tower: not heard yet. Bench: 6 strikes."
   }

@@ -224,7 +224,7 @@ pub fn Game.give_up(edit self) {
   if not @is_over() { @gave_up = true }
 }
 
-// A wrong call is a clue too, since the tower answers it by sounding that beat.
+// A wrong call is a clue too, since the tower sounds its beat.
 pub fn Game.wrong_calls(self) -> List<Clue> {
   claim every clue in result {
     clue.is_miss and @was_miscalled(clue.beat) and @is_true(clue)

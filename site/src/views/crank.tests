@@ -184,8 +184,8 @@ test "whatever the moves, the crank advises a listen just while one is allowed a
 
 // The crank's reading, which says and sounds what the tower and the bench do on its beat.
 
-fn expect_line(tab: BrowserTab, beat: Int, line: Str) {
-  expect text_of(tab, ".position, .reading") == "Bench at beat {beat.with_commas()} | {line}"
+fn expect_reading(tab: BrowserTab, beat: Int, reading: Str) {
+  expect text_of(tab, ".position, .reading") == "Bench at beat {beat.with_commas()} | {reading}"
 }
 
 // What last sounded, apart from the clock's tick, all of which has to start at once.
@@ -202,53 +202,53 @@ fn describe_note(note: Note) -> Text {
 
 fn on_the_chapels_first_strike() -> BrowserTab {
   tab = open_with("chapel-1", [1], [(6, 5)])
-  expect_line(tab, 1, "Tower: silent. Bench: silent.")
+  expect_reading(tab, 1, "Tower: silent. Bench: silent.")
   tab.click("Next strike")
   tab
 }
 
-test "the tower answers Next strike, and that costs nothing" {
+test "Next strike shows and sounds a reading, and that costs nothing" {
   tab = on_the_chapels_first_strike()
-  expect_line(tab, 5, "Tower: 2 strikes. Bench: 1 strike.")
+  expect_reading(tab, 5, "Tower: 2 strikes. Bench: 1 strike.")
   expect last_strikes() == "bell 2 left, marimba 1 right"
   expect text_of(tab, ".candles, .calls") == "3 candles left | 3 calls left"
 }
 
-test "the tower answers the crank forward and back" {
+test "cranking forward or back shows and sounds a reading" {
   tab = on_the_chapels_first_strike()
   for _ in 0..3 { tab.press("c") }
-  expect_line(tab, 8, "Tower: 1 strike. Bench: silent.")
+  expect_reading(tab, 8, "Tower: 1 strike. Bench: silent.")
   expect last_strikes() == "bell 1 left"
   tab.click("Crank back")
-  expect_line(tab, 7, "Tower: silent. Bench: silent.")
+  expect_reading(tab, 7, "Tower: silent. Bench: silent.")
   expect last_strikes() == ""
 }
 
-test "the line keeps up with the wheels and survives a reload, without a sound" {
+test "the reading keeps up with the wheels and survives a reload, without a sound" {
   tab = on_the_chapels_first_strike()
   for _ in 0..3 { tab.click("Crank +1") }
   sounds = Speaker.play.calls.size
   build(tab, 2, 11, 8)
-  expect_line(tab, 8, "Tower: 1 strike. Bench: 1 strike.")
+  expect_reading(tab, 8, "Tower: 1 strike. Bench: 1 strike.")
   tab.reload()
-  expect_line(tab, 8, "Tower: 1 strike. Bench: 1 strike.")
+  expect_reading(tab, 8, "Tower: 1 strike. Bench: 1 strike.")
   tab.type("First strike of wheel 1", "2")
-  expect_line(tab, 8, "Tower: 1 strike. Bench: 2 strikes.")
+  expect_reading(tab, 8, "Tower: 1 strike. Bench: 2 strikes.")
   tab.click("Remove wheel 2")
-  expect_line(tab, 8, "Tower: 1 strike. Bench: 1 strike.")
+  expect_reading(tab, 8, "Tower: 1 strike. Bench: 1 strike.")
   expect Speaker.play.calls[sounds..].all(call => call.args.notes.is_empty())
 }
 
 test "Next strike steps through the keeper's log" {
   tab = open_with("lighthouse-1", [], [(40, 2)])
   tab.click("Next strike")
-  expect_line(tab, 2, "Tower: 1 strike. Bench: 1 strike.")
+  expect_reading(tab, 2, "Tower: 1 strike. Bench: 1 strike.")
   expect last_strikes() == "bell 1 left, marimba 1 right"
   tab.click("Next strike")
-  expect_line(tab, 42, "Tower: silent. Bench: 1 strike.")
+  expect_reading(tab, 42, "Tower: silent. Bench: 1 strike.")
   expect last_strikes() == "marimba 1 right"
   tab.click("Rewind")
-  expect_line(tab, 1, "Tower: silent. Bench: silent.")
+  expect_reading(tab, 1, "Tower: silent. Bench: silent.")
   expect last_strikes() == ""
   expect text_of(tab, ".candles, .suspects")
     == "4 candles left | 6 sets of wheels fit what you've heard."
@@ -265,7 +265,7 @@ fn on_the_chapels_midnight(heard: [Int]) -> BrowserTab {
 
 test "cranking to a midnight that's been heard doesn't win until it's called" {
   tab = on_the_chapels_midnight([1, 168])
-  expect_line(tab, 173, "Tower: 3 strikes. Bench: 3 strikes.")
+  expect_reading(tab, 173, "Tower: 3 strikes. Bench: 3 strikes.")
   expect last_strikes() == "bell 3 left, marimba 3 right"
   recording = record(last_notes())
   expect (recording.left + recording.right).all(sample => sample.abs() < 1.0)
@@ -278,16 +278,16 @@ test "cranking to a midnight that's been heard doesn't win until it's called" {
 
 test "the crank doesn't confirm a midnight that hasn't been heard" {
   tab = on_the_chapels_midnight([1])
-  expect_line(tab, 173, "Tower: not heard yet. Bench: 3 strikes.")
+  expect_reading(tab, 173, "Tower: not heard yet. Bench: 3 strikes.")
   expect last_strikes() == "marimba 3 middle"
   tab.click("Latch wheel 2")
   expect tab.value("Midnight is beat") == "173"
 }
 
-test "the tower answers on a beat once it's heard or wrongly called, or the game is over" {
+test "the reading gives the tower once its beat is heard or wrongly called, or the game is over" {
   tab = open_with("lighthouse-1", [], [(76, 2)])
   for _ in 0..3 { tab.click("Next strike") }
-  expect_line(tab, 154, "Tower: not heard yet. Bench: 1 strike.")
+  expect_reading(tab, 154, "Tower: not heard yet. Bench: 1 strike.")
   match each(0..4) {
     0 => listen(tab, 143)
     1 => call_midnight(tab, 154)
@@ -295,23 +295,23 @@ test "the tower answers on a beat once it's heard or wrongly called, or the game
     else => give_up(tab)
   }
 
-  expect_line(tab, 154, "Tower: 1 strike. Bench: 1 strike.")
+  expect_reading(tab, 154, "Tower: 1 strike. Bench: 1 strike.")
   for button in ["Crank +1", "Crank back"] { tab.click(button) }
   expect last_strikes() == "bell 1 left, marimba 1 right"
 }
 
-test "a muted crank shows the same lines, and sounds nothing" {
+test "a muted crank shows the same readings, and sounds nothing" {
   tab = open_chapel()
   tab.click("Mute")
   listen(tab, 1)
   build(tab, 1, 6, 5)
-  expect_line(tab, 1, "Tower: silent. Bench: silent.")
+  expect_reading(tab, 1, "Tower: silent. Bench: silent.")
   tab.click("Next strike")
-  expect_line(tab, 5, "Tower: 2 strikes. Bench: 1 strike.")
+  expect_reading(tab, 5, "Tower: 2 strikes. Bench: 1 strike.")
   expect Speaker.play.calls.all(call => call.args.notes.is_empty())
 }
 
-test "a screen reader is given the beat and the line together" {
+test "a screen reader is given the beat and its reading together" {
   tab = on_the_chapels_first_strike()
   expect tab.texts(role(:status)).count(words => words.contains("Bench at beat")) == 1
   expect text_of(tab, "[role=status][aria-atomic=true] > p")

@@ -6,7 +6,7 @@ import ../rules/level { Level }
 import ../rules/tower { Tower }
 import ../state/playback
 import ../state/session
-import ./answer { Miss }
+import ./calls { Miss }
 import ./gear { Gear }
 import ./notebook { span_of }
 

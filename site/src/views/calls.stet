@@ -10,10 +10,10 @@ import ../state/moves
 import ../state/session
 import ./beat_field { BeatField }
 
-pub view Answer() {
-  <section class="panel" aria-labelledby="answer-title">
+pub view Calls() {
+  <section class="panel" aria-labelledby="calls-title">
     <header>
-      <h3 id="answer-title">"Name the hour"</h3>
+      <h3 id="calls-title">"Name the hour"</h3>
       <p class="calls hint">"{session.game.calls_left().with_noun("call", "calls")} left"</p>
       <button class="ghost small" on.click={ask_to_give_up()}>"Give up"</button>
     </header>
