@@ -15,6 +15,9 @@ pub fn Stretch.last(self) -> Size { @start + stretch_size - 1 }
 
 pub fn Stretch.has(self, beat: Int) -> Bool { @start <= beat <= @last() }
 
+// Its first and last beats, such as "1,000–1,011".
+pub fn Stretch.span(self) -> Text { "{@start.with_commas()}–{@last().with_commas()}" }
+
 pub fn Stretch.beats(self) -> List<Size> {
   claim result.size == 12
   claim every i, beat in result { beat == @start + i }

@@ -8,14 +8,6 @@ form {
 form :global(input) { width: 8.5rem; }
 .calls { margin-left: auto; }
 
-.miss {
-  display: flex;
-  align-items: center;
-  gap: 8px;
-  color: var(--destructive);
-  font-size: 0.9rem;
-}
-
 @media (width < 560px) {
   form button { flex: 1 0 auto; }
 }

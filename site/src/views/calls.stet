@@ -4,11 +4,12 @@ import widgets/dialog
 import ../rules/appraisal
 import ../rules/game { ReasonToSpare }
 import ../rules/stretch { Beat }
-import ../rules/tower { Clue, quiet_beats }
+import ../rules/tower { quiet_beats }
 import ../rules/typed_beat { TypedBeat }
 import ../state/moves
 import ../state/session
 import ./beat_field { BeatField }
+import ./miss { Miss }
 
 pub view Calls() {
   <section class="panel" aria-labelledby="calls-title">
@@ -20,10 +21,6 @@ pub view Calls() {
     <CallForm/>
     for clue in session.game.wrong_calls() key clue.beat { <Miss clue={clue} role="alert"/> }
   </section>
-}
-
-pub view Miss(clue: Clue, ...p) {
-  <p class="miss" ...><Icon name={icons.bell_off}/>{explain_miss(clue)}</p>
 }
 
 view CallForm() {
@@ -69,16 +66,6 @@ fn explain_sparing(beat: Beat, reason: ReasonToSpare) -> Text {
     :heard_to_miss => "You've already heard that beat {beat.with_commas()} isn't midnight."
     :after_full_strike(full) =>
       "Every wheel struck on beat {full.with_commas()}, so midnight can't be later."
-  }
-}
-
-fn explain_miss(clue: Clue) -> Text {
-  wheel_count = session.game.level.wheel_count
-  beat = clue.beat.with_commas()
-  if clue.strength == wheel_count {
-    "Every wheel struck on beat {beat}, but not for the first time."
-  } else {
-    "On beat {beat}, {clue.strength} of the {wheel_count} wheels struck."
   }
 }
 

@@ -6,9 +6,8 @@ import ../rules/level { Level }
 import ../rules/tower { Tower }
 import ../state/playback
 import ../state/session
-import ./calls { Miss }
 import ./gear { Gear }
-import ./notebook { span_of }
+import ./miss { Miss }
 
 pub view Ending(tower: Tower) {
   live midnight = tower.midnight.with_commas()
@@ -58,7 +57,7 @@ pub view Ending(tower: Tower) {
 }
 
 fn describe(hindsight: Hindsight) -> Text {
-  spans = hindsight.stretches.map(span_of).join(" and ")
+  spans = hindsight.stretches.map(stretch => stretch.span()).join(" and ")
   sets = hindsight.suspects.size
   "Listening to beats {spans} would have told apart all {sets} sets of wheels that fit the log."
 }

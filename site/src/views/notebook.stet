@@ -113,16 +113,12 @@ view StretchRow(stretch: Stretch) {
 
   <article class="stretch" data-start={stretch.start}>
     <header>
-      <h4>"Beats {span_of(stretch)}"</h4>
+      <h4>"Beats {stretch.span()}"</h4>
       if not @is_new { <Agreement tally={tally(session.bench, @clues)}/> }
       <Players stretch={stretch}/>
     </header>
     <Beats row="{stretch.start}" clues={@clues} is_new={@is_new}/>
   </article>
-}
-
-pub fn span_of(stretch: Stretch) -> Text {
-  "{stretch.start.with_commas()}–{stretch.last().with_commas()}"
 }
 
 view Agreement(tally: Tally) {
@@ -148,7 +144,7 @@ view PlayButton(piece: Piece, stretch: Stretch, label: Str) {
 
   <button
     class="ghost small"
-    aria-label="{label}, beats {span_of(stretch)}"
+    aria-label="{label}, beats {stretch.span()}"
     aria-pressed={@is_playing}
     disabled={piece != :tower and session.bench.wheels().is_empty() and not @is_playing}
     on.click={if @is_playing { playback.stop() } else { playback.play(piece, stretch) }}
