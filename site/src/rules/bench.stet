@@ -215,15 +215,16 @@ pub fn Bench.turn_to_next_strike(edit self) {
   @beat = @next_strike() else return
 }
 
-// A player who cranks one stop too far can always get back. This is proved, and nothing calls it.
-pub fn turning_back_undoes_a_turn(bench: Bench) -> Bool {
-  claim result
+// A player who cranks one stop too far can always get back.
+pub proof fn turning_back_undoes_a_turn(bench: Bench) {
+  claim if bench.next_stop() is not none { turned_forward_and_back(bench) == bench }
+}
 
-  if bench.next_stop() is none { return true }
-  var turned = copy bench
+spec fn turned_forward_and_back(bench: Bench) -> Bench {
+  var turned = bench
   turned.turn_forward()
   turned.turn_back()
-  turned == bench
+  turned
 }
 
 pub fn Bench.rewind(edit self) {
