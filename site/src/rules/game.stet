@@ -230,10 +230,6 @@ pub fn Game.wrong_calls(self) -> List<Clue> {
     clue.is_miss and @was_miscalled(clue.beat) and @is_true(clue)
   }
 
-  claim every call in @calls {
-    call == @tower.midnight or any clue in result { clue.beat == call }
-  }
-
   // Each is listed once, in the order that they were paid for, whether or not the game is over.
   claim result.map(clue => clue.beat) == @calls.filter(call => call != @tower.midnight)
 
