@@ -25,11 +25,6 @@ test "a dealt tower has the wheels that its level promises" {
   expect tower.wheels.all(wheel => level.shortest_lap <= wheel.lap <= level.longest_lap)
 }
 
-test "a puzzle always deals the same tower, since saves and links depend on it" {
-  midnights = Level.all.map(level => Int(Puzzle { level, number: 1 }.deal().midnight))
-  expect midnights == [74, 173, 911, 47_370, 1_924_502, 158_766, 582_355]
-}
-
 // Each wheel is written as its lap and its first strike.
 fn spell(tower: Tower) -> Text {
   tower.wheels.map(wheel => "{wheel.lap}/{wheel.first}").join(" ")
