@@ -1,62 +1,100 @@
 # Midnight in the Chime Tower
 
-A listening puzzle. Hidden wheels turn in a tower, and each strikes the same chime once a lap. From a few stretches of twelve beats, work out the wheels and name *midnight*, the first beat on which they all strike. There are seven levels. Five go from a gatehouse with two wheels to a cathedral with six, whose midnight may be millions of beats away. Then come two of slow towers, where it matters which beat you jump to. The page synthesizes all of its sound, and can be played with none.
+This is a listening puzzle for people who like number patterns. Hidden wheels turn in a tower, and each strikes the same chime once a lap. You hear a few short stretches, work out the wheels, and name *midnight*, the first beat on which they all strike. The page synthesizes its own sound, and can also be played in silence.
 
-It's written in Stet, whose pages are experimental, and has only been tried in Chromium.
+## Starting the page
 
-    stet run --watch    # serves the page, with Node 22.15 or later
-    stet test
-    stet prove
-    stet release        # writes the site to site/dist
+You need Stet, and Node 22.15 or later. Run this in the project's folder, and open http://127.0.0.1:8080.
 
-## How to play
+    stet run
 
-1. **Listen** from any beat up to 999,999,999,999. A stretch with a new beat in it burns a candle. The page counts the sets of wheels that still fit, so you know when you've heard enough.
-2. **Build** rival wheels, by picking two beats or by setting a lap on the bench. Play them alone or against the tower, and see which strikes they explain.
-3. **Crank** the bench, and latch each wheel as it strikes. The crank then stops only on that wheel's strikes, so its strides grow. That's the Chinese remainder theorem, done by hand. "Next strike", or N, goes forward to the nearest beat on which all the latched wheels and another strike, sounds it and latches nothing. It's disabled if there's none up to 999,999,999,999. While a bench that could be the tower's is latched on its own midnight, it fills in your call.
-4. **Call midnight.** You have three calls. There's a star for finding it, one for doing so on the first call, and one for keeping within par.
+Stet's pages are experimental, and this one has only been tried in Chromium.
 
-A wrong call sounds its beat. The third does so a second before the ending's chimes, and "Hear midnight" doesn't repeat it. However the game ends, the ending lists the wrong calls that you paid for, in order.
+## A first game
 
-A call is *spared*, and so costs nothing, sounds nothing and is no clue, if its beat is 60 or less, was called before, was heard with a wheel silent, or is later than a beat on which you've heard every wheel strike, in a stretch or by a wrong call. The page gives the first of these reasons that applies, and for the last it names the earliest such beat that you've heard so far. A call that only reasoning about laps rules out still costs one, even when just one set fits. A call that's paid for in a save stays paid.
+The page first opens on Gatehouse No. 1, which hides two wheels.
 
-Either field takes a whole number from 1 to 999,999,999,999, with its commas or without, and with no sign. Anything else, or nothing, costs nothing and is refused with words that give that range.
+1. Press **Listen**. This burns one of your four candles, and plays beats 1 to 12. The bell rings on 2, 9 and 10, and the page says that 4 sets of wheels fit.
+2. Press **Listen** again. The bell rings on 18 and 22, and now only one set fits.
+3. Beats 2, 10 and 18 are eight apart, so pick beat **2** and then beat **10**. That builds a wheel on your bench, with a lap of 8 and a first strike on beat 2. We write it as 8/2.
+4. Pick **9** and then **22**, which builds 13/9. Both stretches now say "Matched".
+5. Press **Next strike**. The crank turns your wheels to beat 2, where the first one strikes. Press the padlock beside that wheel to latch it, so that the crank stops only on its strikes.
+6. Press **Next strike** again. The crank goes to beat 74, where the second wheel joins in. Latch that one too, and the page fills in 74 as your call.
+7. Press **Call midnight**. You win, with three stars.
 
-The page tells you the rules that every tower keeps: its laps all differ, and its midnight always comes, after beat 60. It never encourages a full bench that breaks one. If such a bench matches what you've heard, the notebook names the first rule that it breaks, and the line under the crank warns you too. They also warn of wheels whose midnight you've already called. The crank still turns, but it doesn't light up or fill in your call. What the page says of a bench depends only on what you've heard and been told, so wheels that aren't the tower's may still be encouraged.
+Steps 5 and 6 are the Chinese remainder theorem, done by hand. Press `?` for help and a list of the keys.
 
-If a matching bench is short of a wheel, the crank advises listening further only while the game is on, a candle is left, and the page isn't saying that you've heard enough. Otherwise it says that, if your wheels are right, the rest are silent on every beat you've heard.
+## The rules
 
-Games are saved in the browser, in one save for all the towers.
+### Towers
 
-An address such as `?tower=abbey-7` is the same tower for everyone. Capitals in the name don't matter, and nothing else is guessed at. An address with no `tower` opens the one that you last played. So does one whose tower can't be read, but the page then says so, until you dismiss that or open another tower, and puts the open tower in the address without adding a step for Back.
+A tower's wheels all have different laps, and its midnight always comes, after beat 60. A beat's *strength* is the number of wheels that strike on it, and a stronger beat sounds louder.
 
-Press `?` for help and the keys.
+There are seven levels. The first five go from a gatehouse with two wheels to a cathedral with six, whose midnight may be millions of beats away. The last two are slow towers, which have some more rules below.
 
-### Changing a wheel's lap
+### Listening
 
-A wheel goes on striking on the beat that you last chose as its first strike, by building it or setting it, whatever laps it passes through. While the lap is too short for that beat, the first strike moves back by whole laps. So 90/85, which is a lap of 90 that first strikes on 85, becomes 80/5 and then 90/85 again.
+A *stretch* is the beat that you choose and the eleven after it. A stretch with a new beat in it burns a candle, and any other is free. The notebook keeps each stretch that you paid for, and you can always replay it. The page counts the sets of wheels that still fit, and says when you've heard enough.
 
-The choice isn't saved. After a reload, or on coming back to the tower, the first strike that's shown counts as chosen. So it does if another tab moves the wheel off your beat. Picking the number that the list already shows isn't a new choice, since a browser doesn't report it.
+The fields for listening and for calling take a whole number from 1 to 999,999,999,999, with its commas or without, and with no sign. They refuse anything else at no cost, and say what they take.
 
-### The tower answers the crank
+The page advises another listen only while the game is on, a candle is left and you haven't heard enough.
 
-Under the crank's beat is a line such as "Tower: 2 strikes. Bench: silent.", which keeps up with the bench and with what you hear. Each turn of the crank sounds that same line, with the tower on the left and the bench on the right, as in "Both". Changing a wheel or reloading makes no sound, and cranking never burns a candle or spends a call.
+### The bench
 
-- **The tower answers only on a beat that you already know:** one in a stretch or the log, one that you've wrongly called, or any beat once the game is over. On any other, the line says "Tower: not heard yet.", and the bench sounds alone, in the middle, so that it isn't taken for a silent tower. Otherwise the crank would play the whole tower for no candles, and confirm a midnight for no call.
-- A turn with nowhere to go, such as Rewind on beat 1, sounds the beat that it stays on. Next strike then does nothing.
+You build rival wheels by picking two beats, or by adding a wheel and setting it. The notebook marks which strikes they explain, which are unexplained and which are extra. A bench *matches* if it has the tower's strength on every beat that you've heard or wrongly called. You can play it alone, or against the tower.
+
+When you change a wheel's lap, it goes on striking on the beat that you last chose as its first strike. While the lap is too short for that beat, the first strike moves back by whole laps, so 90/85 becomes 80/5 and then 90/85 again. The first strike that's shown becomes your choice after a reload, on coming back to the tower, or if another tab moves the wheel off your beat. Picking the number that a list already shows isn't a new choice.
+
+The page *encourages* a bench that's full, matches, keeps the rules of every tower, and has a midnight that you haven't wrongly called. It goes only by what you've heard and been told, so it may encourage wheels that aren't the tower's. If a full, matching bench falls short, the notebook and the crank both warn you. The notebook names the first fault of these: a repeated lap, never all striking, all striking by beat 60, or a midnight that was wrongly called. The crank puts never all striking first, on any bench, since cranking would then find nothing.
+
+If a matching bench is short of a wheel, the crank advises listening further. When that can't help, it says that the rest must be silent on every beat you've heard, if your wheels are right.
+
+### The crank
+
+The crank turns any bench for free, between beats 1 and 999,999,999,999. You can latch a wheel while it's striking.
+
+- **Crank** and **Back** go to the nearest beat on which all the latched wheels strike.
+- **Next strike** goes on to the nearest beat on which an unlatched wheel strikes with them, and latches nothing. If there's none, it's disabled, and its key does nothing.
+- **Rewind** goes to beat 1, and lifts the latches.
+
+While an encouraged bench has every wheel latched on its own midnight, the crank lights up and fills in your call.
+
+Under the crank's beat is its *reading*, such as "Tower: 2 strikes. Bench: silent.", which keeps up with the bench and with what you hear. Each turn sounds the reading, even a turn with nowhere to go, with the tower on the left and the bench on the right. Changing a wheel or reloading makes no sound.
+
+Until the game is over, the reading gives the tower's strength only on a beat that you've heard or wrongly called, so that cranking can't stand in for a candle or a call. On any other beat it says "Tower: not heard yet.", and the bench sounds alone, in the middle.
+
+### Calls and the ending
+
+You have three calls. A wrong call sounds its beat, and counts as a clue. The game is over when you name midnight, give up or spend the third call. A win earns one star, another if it was the first call, and another if you burned no more candles than *par*.
+
+A call is *spared* if one of the reasons below applies, and the page gives the first that does. A spared call costs nothing, sounds nothing and is no clue.
+
+1. Its beat is 60 or less.
+2. Its beat was called before, or was heard with a wheel silent.
+3. You've heard every wheel strike on an earlier beat, in a stretch or by a wrong call. The page names the earliest such beat.
+
+Any other call costs one, even if only one set of wheels fits and reasoning would rule the call out.
+
+The ending shows the wheels, lists the wrong calls that you paid for in order, and plays the beats up to midnight. After a third wrong call, those chimes wait a second so that you can hear the call. "Hear midnight" repeats just the chimes.
 
 ### Slow towers
 
-A lighthouse has three wheels and an observatory four, with laps from 40 to 99. Each has four candles and a par of two.
+A lighthouse has three wheels and an observatory has four, with laps from 40 to 99. Each has four candles and a par of two. A slow wheel is drawn with a tooth for every three beats.
 
-- **The keeper's log** has beats 1 to 120. They count as heard for every rule, but burn no candle and don't count toward par. The page shows just those on which the tower or the bench strikes, and they can be picked like a stretch's.
-- **Replaying the log.** Its Tower, Bench and Both play twelve of its beats for free, during the game and after it. They start where "Replay from beat" says, from 1 to 109. That's 1 whenever the tower opens. Choosing it makes no sound, and listening from one of those beats chooses it too. T and B play those twelve while the notebook has no stretch, and otherwise the newest stretch.
-- **Aiming.** "From beat" starts empty, and is emptied after each new stretch. While it holds a beat and the bench has a wheel, the page lists the beats of that stretch on which the bench would strike. That's free, and depends on the bench alone. Like the crank, it advises a listen only while one could help.
-- **What's dealt.** From 6 to 30 sets of wheels fit the log. Listening straight on, from 121 and 133, leaves more than one. Some two stretches tell them all apart. Midnight is after beat 10,000. The count, and the judging of benches and calls, make no use of these four. Lighthouse No. 1 is a lesson, with laps of 71, 76 and 90 that first strike on beats 10, 2 and 6.
-- **The ending,** however it came, names one or two stretches that would have told apart all the sets that fit the log. It looks among those that start from 121 to 360, and names just one if that's enough. A tower is dealt only if this finds some.
-- A slow wheel is drawn with a tooth for every three beats.
+- **The keeper's log** has beats 1 to 120. They count as heard for every rule, but burn no candle. The page shows those on which the tower or the bench strikes, and you can pick them like a stretch's.
+- **You can replay twelve beats of the log** for free, even after the end. "Replay from beat" chooses the first, from 1 to 109, without a sound, and listening from one of those beats chooses it too. It's 1 whenever the tower opens. The keys T and B play those twelve until there's a stretch, and then they play the newest stretch.
+- **You aim each listen yourself.** "From beat" starts empty, and is emptied after each new stretch. While it holds a beat and the bench has a wheel, the page lists for free where the bench would strike in that stretch.
+- **The deal rewards aiming.** From 6 to 30 sets of wheels fit the log. Listening straight on, from 121 and 133, leaves more than one. Some two stretches that start from 121 to 360 tell them all apart. Midnight is after beat 10,000. The page makes no use of these four facts when it counts sets or judges benches and calls. Lighthouse No. 1 is a lesson, with the wheels 71/10, 76/2 and 90/6.
+- **The ending names two such stretches,** or just one if that's enough.
 
-## Known limits
+### Saves and links
+
+The browser keeps all your games in one save. A call that's paid for in a save stays paid. If a tower's record is damaged, that tower starts afresh and the others are kept. Whenever some of the save can't be read, its old text is kept under another key, if there's room.
+
+An address such as `?tower=abbey-7` opens the same tower for everyone. Capitals in the name don't matter, and nothing else is guessed at. An address with no `tower` opens the one that you last played. So does one whose tower can't be read, but the page then corrects the address without adding a step for Back, and says so until you dismiss the message or open another tower.
+
+### Known limits
 
 The owner accepts these as they are.
 
@@ -70,88 +108,48 @@ The owner accepts these as they are.
 
 ## What's proved
 
-The proofs cover the game's rules, in rules/, whenever that code finishes. That each button uses the right rule, and that the page shows and sounds its answer, are only tested. So is the count of the sets of wheels that fit, and with it "You've heard enough". Below, "heard" includes a slow tower's log.
+The proofs cover the code in site/src/rules, for every input on which it finishes. They don't cover the page that calls it.
 
-**The tower**
-- A stretch is the chosen beat and the eleven after it, and each beat's strength is exactly the number of wheels that strike on it.
-- Every tower keeps these rules: its laps all differ, and its wheels do all strike together, but not by beat 60. Its midnight is the first beat on which they do.
-- A dealt tower has its level's number of wheels and range of laps, and a slow one's midnight is after beat 10,000.
-- A tower's name in a link reads back as the same level and number, whichever of its letters are capitals.
-- A slow tower's log is beats 1 to 120 with their true strengths, and burns no candle. No other tower has one.
-- The one or two stretches that a slow tower's ending names do tell apart all the sets of wheels that were found to fit its log. If any two of the stretches on offer would do that, the search succeeds. It's only tested that every set is found, that the named stretches start from 121 to 360, and that just one is named if that's enough.
-
-**The secret**
-- Until a game is over, it gives out neither its wheels nor the strength of a beat that hasn't been heard or called.
-- Take two towers of one level that have sounded the same, after the same moves. Until the end, their games give the page the same answers, even on whether and why a call is spared. A listen tells them apart only if that stretch differs, and a call that's wrong in both only if that beat does.
-- The compiler stops the code that draws the page from getting round this, by reading the wheels, dealing them again or trying moves on a copy.
-- This doesn't cover the code that deals, changes and rebuilds the open game (state/session.stet, state/moves.stet and rules/journal.stet), or how long anything takes. Nor does it stop a cheat, since anyone can deal the same tower in another browser.
-
-**Candles and calls**
-- Replaying a stretch is always allowed and changes nothing, even with no candles or after the end.
-- From any start from 1 to 109, the log's twelve beats have all been heard, so they're free, and a replay is given just the strengths that the log notes. That holds after the end too.
-- T and B are given the newest stretch or, if there's none, the log's chosen twelve. They're never given a beat that hasn't been heard.
-- A stretch with a new beat in it costs exactly one candle, and is refused only if there are none or the game is over.
-- While the game is on, a call wins if and only if it names midnight. So the true midnight is never spared.
-- A call is spared if and only if one of the four reasons under "How to play" applies, and then changes nothing. Any other costs exactly one call, and no candle.
-- The reason that's given is the first that applies. If it names a beat on which every wheel struck, that's the earliest that you've heard or called.
-- A game's wrong calls are exactly those that were paid for and missed, in order, with their true strengths, before the end and after it.
-- A game is over just when it's won, given up or three calls are spent. No move changes it after that, or ever gives back a candle or a call.
-- A win has one star, another for the first call, and another for keeping within par. Any other game has none.
-
-**The bench**
-- A wheel that's made from a lap and a chosen beat has that lap and strikes on that beat, which is its first strike if the lap is long enough. Remembering which beat you chose is only tested.
-- A bench matches if and only if it has the tower's true strength on every beat that's been heard or wrongly called.
-- The page encourages a bench only if it's full and keeps the rules of every tower. While the game is on, it encourages such a bench if and only if the game would have gone the same way in a tower of those wheels.
-- A bench fills in your call if and only if it's encouraged, every wheel is latched, and the crank is on the first beat on which they all strike. That call wins if those wheels are the tower's, and may lose if another set fits too.
-- When a full, matching bench breaks a tower's rules, the reason is the first of these that applies: a repeated lap, never all striking, or all striking by beat 60. For the last, it gives the first beat on which they do.
-- A beat has one mark for each of the tower's strikes, and one for each extra strike of the bench's. The unexplained marks are exactly the strikes that the bench lacks, and a mark only names a rival that strikes there.
-- Aiming lists exactly the beats of the stretch on which a rival strikes, and knows nothing of the tower.
-- The log shows exactly those of its beats on which the tower or a rival strikes, in order.
-
-**The crank**
-- A latched wheel is always striking where the crank stands.
-- Crank and Back go to the nearest beat in their direction on which all the latched wheels strike. Back undoes a Crank that moved.
-- Next strike goes to the nearest later beat on which all the latched wheels and an unlatched one strike.
-- Those three stay put if there's no such beat from 1 to 999,999,999,999, and never change a wheel or a latch.
-- Rewind goes to beat 1, lifts the latches and keeps the wheels. Adding, removing or latching a wheel leaves the crank and the other wheels alone.
-- The counts under the crank are exactly the numbers of the tower's wheels and of rivals that strike on its beat. The tower's is given if and only if that beat has been heard or called, or the game is over. So cranking tells you nothing new of the tower until the end.
-
-**Saves**
-- A game that's rebuilt from its record and its tower is the same game. A record doesn't hold the tower's wheels, and that a later version deals the same ones is only tested.
-- Saving a tower's game replaces its record with the new one, and leaves every other tower's as it was.
-- The save reads back from its text unchanged. Keeping that text in the browser is only tested.
+- **The tower tells the truth.** Each beat of a stretch, the log, a wrong call or a reading has its true strength. Every tower's laps differ, and its midnight is the first beat on which all its wheels strike, which is after beat 60. A dealt tower has its level's number of wheels and range of laps. A slow tower's midnight is after beat 10,000.
+- **The wheels stay secret until the end.** Two towers of one level that have sounded the same, after the same moves, give the page the same answers to all that it can ask. The compiler stops a view from getting round this by reading the wheels, dealing them again or trying moves on a copy. This doesn't cover state/session.stet, state/moves.stet and rules/journal.stet, or how long anything takes. Nor does it stop a cheat, who can deal the same tower in another browser.
+- **Candles are charged fairly.** A stretch with a new beat costs exactly one, and is refused only if there are none or the game is over. Replaying a stretch or the log is always free, and T and B are never given a beat that hasn't been heard.
+- **Calls are judged fairly.** While the game is on, a call wins if and only if it names midnight, is spared just for the reasons above, and otherwise costs exactly one. The reason that's given, the list of wrong calls, the number of stars and when the game ends all follow the rules above. No move gives back a candle or a call, or changes a finished game.
+- **A bench is judged fairly.** It matches, and fills in your call, just when the rules above say. It's encouraged only if it's full and keeps the rules of every tower. While the game is on, such a bench is encouraged if and only if the game would have gone the same way in a tower of those wheels. Each beat has the right number of marks of each kind. Aiming and the log list exactly the beats that they should.
+- **The crank stops where it should.** Crank, Back, Next strike and Rewind go where the rules above say, and change no wheel. A latched wheel is always striking, and Back undoes a Crank that moved.
+- **A slow tower's ending gives good advice.** Its stretches do tell apart all the sets of wheels that were found to fit the log. Finding the sets is only tested.
+- **Saves and links read back.** A game that's rebuilt from its record and its tower is the same game, and saving one tower leaves the others alone. The save reads back from its text, and a tower from its name in any capitals.
 
 ## What's checked as it runs
 
-- Each deal at the first five levels counts the sets of wheels that fit the first stretches, up to par, and deals again unless there's just one. The count itself is only tested.
-- Each deal of a slow tower, but for the lesson, finds the sets that fit the log, and deals again unless there are from 6 to 30, listening straight on leaves more than one, and one or two stretches tell them all apart. Finding the sets is only tested.
-- A save is checked as it's read. A tower whose record is damaged starts afresh, and the others are kept. If the text isn't a JSON list of records at all, every tower starts afresh. Either way, the browser keeps the old text under another key, if there's room.
+A tower of the first five levels is dealt again unless listening from the start, up to par, leaves just one set of wheels. A slow tower, but for the lesson, is dealt again unless it rewards aiming. Both checks rely on the search for sets, which is only tested. A save is checked as it's read.
 
 ## What's only tested
 
-- That the code never panics or hangs, and so that dealing ends.
-- The sets that fit, and their count, agree with a separate, plain solver, on 60 games at each level. Both agree with trying every set of three wheels. The abbeys have at least two stretches heard and the cathedrals three, to keep the solver quick. In 150 chapels and 150 guildhalls, the count after a wrong call agrees with replaying the game in each set.
-- Within par, that solver finds the dealt wheels and no others, for the first 20 towers of the first five levels. By its sets, 41 towers of each slow level keep the four rules of what's dealt, the lesson among them, and the stretches that ten endings name tell them all apart.
-- Each wheel strikes on the beat that was last chosen for it, through 50 drawn moves at each level, with reloads and visits to other towers among them.
-- Next strike agrees with turning the crank by hand, on 2,000 drawn benches.
-- The crank's line and its sound agree with a count by hand, and so with each other, and cranking costs no candle or call, through 60 drawn turns at each level. The line is in one status region with the beat, but nobody has tried that with a screen reader.
-- From 320 pixels up, the crank's buttons, beat and line stay in its box, the page doesn't scroll sideways, and no stride, beat or line moves the buttons. That's tried at seven widths, with a touch screen and without, up to the longest stride and the last beat, but in just one set of fonts.
-- Each Tower, Bench and Both in the notebook, and T and B, play what a count by hand gives and leave the save as it was, after each step of six games that go on past their end.
-- Each wrong call is sounded, and is still explained at the end and after a reload, in 15 drawn games that are won, lost or given up.
-- The wheels of each level's first 1,000 towers, and of 999 more, stay as they were dealt, or at a slow level the first 100 and 99 more. The page itself deals 21 chosen towers the same way, and opens a save in today's format.
-- The page's words, controls and notes are the same in a pair of towers that have sounded the same, at each level, through a game that stops just short of the last call. For the gatehouses, every element's classes, styles and labels are compared too, at two points in that game.
-- The notebook, the crank and the call form encourage a full, matching bench just when it keeps the rules, on chapel benches of every kind that are judged by trying each beat.
-- The crank advises listening just while the form would take a new stretch and the page isn't saying that you've heard enough, after every move of 12 drawn games.
-- A link that's spoiled, in eight ways at each level, opens the last tower played, says so and has its address put right.
-- A tab that missed another's save keeps that tab's games, and gives back no candle or call. If its bench is out of date, the first move on it only brings it up to date.
-- Both fields read a beat with its commas or without, in browsers set to seven languages. Each says what it takes just when an entry is no beat, on drawn entries, and with no candles too.
-- Each beat's strength can be read back from the loudness of the samples, and six wheels don't clip. The sound has been measured, but nobody has judged it by ear.
-- Which of the striking rivals gets which mark, which star is which, and all that the page draws, says and sends to the speaker, including after reloads, in two tabs, with a full or damaged store, and at a phone's width.
+- **The code never panics or hangs,** and so dealing ends.
+- **The search finds every set of wheels that fits,** on which the count and "You've heard enough" depend. It's compared with a separate, plain solver on 60 games at each level.
+- **The ending's stretches start from 121 to 360,** and just one is named if that's enough.
+- **Towers keep their wheels** from one version to the next. The tests pin about 2,000 towers at each of the first five levels, about 200 at each slow one, and a save in today's format.
+- **The page says, draws and sounds what the rules give it,** and each button uses the right rule. The tests play set games and random ones, count strikes by hand, and compare the page in pairs of towers that have sounded the same.
+- **Wheels remember their first strikes, and typed beats and bad links are handled** as the rules say.
+- **The browser keeps the save** through reloads and in two tabs, and play goes on with a full or damaged store. A tab that missed another's save gives back no candle or call, and its first move on an outdated bench only brings that up to date.
+- **The page fits screens from 320 pixels wide,** though that's tried in just one set of fonts.
+- **A beat's strength can be read back from its loudness,** and six wheels don't clip.
+
+Nobody has judged the sound by ear, or tried the page with a screen reader.
 
 ## The code
 
-In site/src, rules/ has the game as plain functions with their claims, sound/ has the synthesizer, state/ has the vars, and views/ draws them. Saves and links name a tower only by its level and number, so don't change what rules/puzzle.stet deals, or the stretches that rules/telling.stet offers it.
+    stet run --watch    # serves the page, and rebuilds it as you edit
+    stet test
+    stet prove
+    stet release        # writes the site to site/dist
+
+In site/src, rules/ has the game as plain functions with their claims, sound/ has the synthesizer, state/ has the vars, and views/ draws them.
+
+Saves and links name a tower only by its level and number. So don't change what rules/puzzle.stet deals, which also depends on rules/hindsight.stet and on the stretches that rules/telling.stet offers.
 
 A view can ask a game only what package.stet lists. Before you add to that list, cover the new question in the proof in rules/secrecy.stet.
 
-The page uses Stet's look, icons, dialog, toasts, tooltips, shortcuts and list_keys. It leaves out tabs, since the levels are links with their own addresses, and data_table, since a stretch or the log is a strip of buttons with nothing to sort or filter. A beat's field draws its own refusal, since Stet's messages for forms would add 5 KB more to the download.
+Tests are beside the file that they're about, under the same name, so those of the log and of replays are in views/notebook.tests. Those that span the page are at the top of site/src: app.tests plays whole games, layout.tests measures the page, links.tests tries addresses, and twins.tests looks for leaks of the secret. They all share helpers.tests. rules/by_hand.tests and rules/solver.tests are plain models, which have to stay separate from the code that they check.
+
+The page uses Stet's look, icons, dialog, toasts, tooltips, shortcuts and list_keys. It leaves out tabs, since the levels are links with their own addresses, and data_table, since a stretch or the log is a strip of buttons with nothing to sort or filter. A beat's field draws its own refusal, since Stet's messages for forms would add 5 KB to the download.
