@@ -31,9 +31,10 @@ pub fn appraise(bench: Bench, clues: [Clue]) -> Appraisal {
   if rival.would_have_been_won(clues) { :miscalled(rival.midnight) } else { :plausible }
 }
 
-// The notebook helps to match the bells, so it holds only a full, matching bench to a tower's rules.
-// The crank looks for a beat on which all the wheels strike, and would turn for ever if there were
-// none. So it puts that first, even on a bench that's short, mismatched or repeats a lap.
+// The notebook helps to match the bells, so it holds only a full, matching bench to a tower's
+// rules. The crank looks for a beat on which all the wheels strike, and would turn for ever if
+// there were none. So it puts that first, even on a bench that's short, mismatched or repeats a
+// lap.
 pub fn appraise_for_cranking(bench: Bench, clues: [Clue]) -> Appraisal {
   // The crank and the notebook never disagree on whether to encourage a bench.
   claim (result == :plausible) == (appraise(bench, clues) == :plausible)
